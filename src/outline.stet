@@ -1,0 +1,64 @@
+// book.txt, which says what editions there are and what each has to contain.
+import unicode
+import ./fields { Field, Mistake }
+
+// `code` names the language's folders, and `name` is for people.
+pub data Language { code: Text, name: Text }
+pub data Unit { name: Text, drawings: List<Text> = [] }
+pub data Outline { languages: List<Language>, units: List<Unit> }
+
+pub const file_name = "book.txt"
+
+// Names become parts of paths, in which a dot or a slash would mean something else.
+pub fn is_name(text: Str) -> Bool {
+  not text.is_empty()
+    and text.char_list().all(c => unicode.is_letter(c) or unicode.is_digit(c) or c is '-' | '_')
+}
+
+fn checked_name(field: Field, name: Str) -> Text {
+  if not is_name(name) {
+    fail field.mistake("\"{name}\" isn't a name, which has only letters, digits, - and _")
+  }
+
+  name
+}
+
+fn Outline.add_language(edit self, field: Field) {
+  (first_word, rest) = field.value.cut(' ')
+  code = checked_name(field, first_word)
+  if @languages.any(language => language.code == code) {
+    fail field.mistake("the edition {code} is listed twice")
+  }
+
+  @languages.push(Language { code, name: unicode.trim(rest else first_word) })
+}
+
+fn Outline.add_unit(edit self, field: Field) {
+  name = checked_name(field, field.value)
+  if @units.any(unit => unit.name == name) { fail field.mistake("the unit {name} is listed twice") }
+  @units.push(Unit { name })
+}
+
+fn Outline.add_drawing(edit self, field: Field) {
+  name = checked_name(field, field.value)
+  if name is "text" | "answers" { fail field.mistake("a drawing can't be named {name}") }
+  edit unit = @units.last() else fail field.mistake("a drawing has to come after its unit")
+  if unit.drawings.has(name) { fail field.mistake("the drawing {name} is listed twice") }
+  unit.drawings.push(name)
+}
+
+pub fn parse(contents: [u8]) -> Outline {
+  var outline = Outline { languages: [], units: [] }
+  for field in fields.parse(contents) {
+    match field.key {
+      "edition" => outline.add_language(field)
+      "unit" => outline.add_unit(field)
+      "drawing" => outline.add_drawing(field)
+      else => fail field.mistake("expected edition, unit or drawing, but found \"{field.key}\"")
+    }
+  }
+
+  if outline.languages.is_empty() { fail Mistake { message: "it lists no edition" } }
+  if outline.units.is_empty() { fail Mistake { message: "it lists no unit" } }
+  outline
+}
