@@ -1,0 +1,110 @@
+// Every revision of one unit, in every language, and the chains of sources that link them.
+import ./notes { Note }
+import ./revisions { Id, Number, Series }
+
+pub type Revision =
+  | noted(Note, file: Text?)  // A note still records its revision after the file is deleted.
+  | unclear(problem: Text)    // It exists, but nothing more can be trusted about it.
+
+pub data History { series: Map<Series, Map<Number, Revision>> = Map() }
+
+// Why something that was made from the revision `at`, or that revision itself, can't be used.
+pub data Flaw { at: Id, reason: Reason }
+
+pub type Reason =
+  | missing
+  | unclear(problem: Text)
+  | unapproved
+  | revised(in_revision: Number)
+  | circular
+
+// `chain` has a revision, its source, that one's source and so on, as far as they can be followed.
+pub data Trace { chain: List<Id>, flaws: List<Flaw> }
+
+pub fn History.put(edit self, id: Id, take revision: Revision) {
+  @series.get_or_insert(id.series, Map()).put(id.number, revision)
+}
+
+pub fn History.get(self, id: Id) -> read Revision? { (try @series.get(id.series)).get(id.number) }
+
+// The rules, for the claims. They share no code with what they judge.
+
+pub spec fn History.note_of(self, series: Series, number: Int) -> Note? {
+  if not 1 <= number < Int.max_value() { return none }
+  :noted(note, _) = try (try @series.get(series)).get(number) else return none
+  note
+}
+
+// Every revision after this one, up to the last that there is, has a note that calls it minor.
+pub spec fn History.is_up_to_date(self, id: Id) -> Bool {
+  numbered = @series.get(id.series) else return true
+  every last, _ in numbered {
+    every later in id.number + 1..last + 1 {
+      @note_of(id.series, later) is some(note) and note.is_minor
+    }
+  }
+}
+
+pub spec fn History.is_sound_link(self, id: Id, source: Id?) -> Bool {
+  @note_of(id.series, id.number) is some(note)
+    and note.source == source
+    and note.is_approved
+    and @is_up_to_date(id)
+}
+
+// The chain follows the notes to an original, and all of it is approved and up to date.
+pub spec fn History.is_sound(self, chain: [Id]) -> Bool {
+  chain.size > 0 and every at in 0..chain.size { @is_sound_link(chain[at], chain.get(at + 1)) }
+}
+
+// Returns the first revision after `id` that isn't known to be minor. That may be one that's
+// missing, if there's a later one.
+fn History.next_substantive(self, id: Id) -> Number? {
+  claim (result is none) == @is_up_to_date(id)
+
+  numbered = try @series.get(id.series)
+  last = try numbered.keys().max()
+  for later in id.number + 1..last + 1 {
+    if not (numbered.get(later) is some(:noted(note, _)) and note.is_minor) { return later }
+  }
+
+  none
+}
+
+// Follows the sources from `start`, and reports all that's wrong along the way.
+pub fn History.trace(self, start: Id) -> Trace {
+  claim result.chain.first() == start
+  claim result.flaws.is_empty() == @is_sound(result.chain)
+
+  var chain = List<Id>(), flaws = List<Flaw>(), at = start
+  loop {
+    invariant (chain.first() else at) == start
+    invariant flaws.is_empty()
+      == every i in 0..chain.size { @is_sound_link(chain[i], chain.get(i + 1) else at) }
+
+    chain.push(at)
+    note = match @get(at) {
+      some(:noted(found, _)) => found
+      some(:unclear(problem)) => {
+        flaws.push(Flaw { at, reason: :unclear(problem) })
+        break
+      }
+      none => {
+        flaws.push(Flaw { at, reason: :missing })
+        break
+      }
+    }
+
+    if not note.is_approved { flaws.push(Flaw { at, reason: :unapproved }) }
+    if @next_substantive(at) is some(later) { flaws.push(Flaw { at, reason: :revised(later) }) }
+    source = note.source else break
+    if chain.has(source) {
+      flaws.push(Flaw { at: source, reason: :circular })
+      break
+    }
+
+    at = source
+  }
+
+  Trace { chain, flaws }
+}
