@@ -27,6 +27,12 @@ pub fn History.put(edit self, id: Id, take revision: Revision) {
 
 pub fn History.get(self, id: Id) -> read Revision? { (try @series.get(id.series)).get(id.number) }
 
+// Newest first.
+pub fn History.ids_in(self, series: Series) -> List<Id> {
+  numbered = @series.get(series) else return []
+  numbered.keys().sorted().reversed().map(number => Id { series, number })
+}
+
 // The rules, for the claims. They share no code with what they judge.
 
 pub spec fn History.note_of(self, series: Series, number: Int) -> Note? {

@@ -1,0 +1,64 @@
+// Chooses the files that make up one unit in one language.
+import ./history { History }
+import ./revisions { Id, Series }
+
+// A revision that may be staged. `file` is its path in the unit's folder, and `chain` leads from
+// `id` to `original`.
+pub data Pick { id: Id, file: Text, chain: List<Id>, original: Id }
+
+pub data Pair { text: Pick, answers: Pick }
+
+pub spec fn is_usable(history: History, pick: Pick) -> Bool {
+  history.get(pick.id) is some(:noted(_, file))
+    and file == pick.file
+    and pick.chain.first() == pick.id
+    and pick.chain.last() == pick.original
+    and history.is_sound(pick.chain)
+}
+
+pub spec fn is_fit_pair(history: History, language: Text, pair: Pair) -> Bool {
+  pair.text.id.series == Series { language, part: :text }
+    and pair.answers.id.series == Series { language, part: :answers }
+    and is_usable(history, pair.text)
+    and is_usable(history, pair.answers)
+    and pair.text.original == pair.answers.original
+}
+
+fn pick_if_usable(history: History, id: Id) -> Pick? {
+  claim if result is some(pick) { pick.id == id and is_usable(history, pick) }
+
+  :noted(_, some(file)) = try history.get(id) else return none
+  traced = history.trace(id)
+  if not traced.flaws.is_empty() { return none }
+  Pick { id, file, chain: traced.chain, original: traced.chain[traced.chain.size - 1] }
+}
+
+// Newest first.
+pub fn usable_in(history: History, series: Series) -> List<Pick> {
+  claim every pick in result { pick.id.series == series and is_usable(history, pick) }
+
+  history.ids_in(series).filter_map(id => pick_if_usable(history, id))
+}
+
+// Returns the newest text that has answers from the same source revision, and the newest of those.
+pub fn choose_pair(history: History, language: Text) -> Pair? {
+  claim if result is some(pair) { is_fit_pair(history, language, pair) }
+
+  all_answers = usable_in(history, Series { language, part: :answers })
+  for text in usable_in(history, Series { language, part: :text }) {
+    if all_answers.first_where(each => each.original == text.original) is some(answers) {
+      return Pair { text, answers }
+    }
+  }
+
+  none
+}
+
+// Two editions never teach different things. If their files come from different revisions of one
+// original, then all the revisions between those were minor.
+pub proof fn editions_agree(history: History, first: Pick, second: Pick, between: Int) {
+  require is_usable(history, first), is_usable(history, second)
+  require first.original.series == second.original.series
+  require first.original.number < between <= second.original.number
+  claim history.note_of(first.original.series, between) is some(note) and note.is_minor
+}

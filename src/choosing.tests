@@ -1,0 +1,49 @@
+import ./helpers { history_of }
+
+// Returns the text and the answers that are chosen for Afaan Oromo.
+fn pair_from(lines: [Str]) -> Text {
+  var all_lines: List<Str> = [
+    "am/text.1 original",
+    "am/answers.1 am/text.1",
+    "am/text.2 original minor",
+    "am/answers.2 am/text.2 minor",
+  ]
+
+  all_lines.extend(lines)
+  pair = choose_pair(history_of(all_lines), "om") else return "none"
+  "{pair.text.id.label()} {pair.answers.id.label()}"
+}
+
+test "answers may be translated, or written from the translated text" {
+  expect pair_from(["om/text.1 am/text.1", "om/answers.1 {each("am/answers.1", "om/text.1")}"])
+    == "om/text.1 om/answers.1"
+}
+
+test "another language's text or answers never stand in" {
+  expect pair_from([each("om/text.1 am/text.1", "om/answers.1 am/answers.1")]) == "none"
+}
+
+test "text and answers from different source revisions aren't paired, however minor the change" {
+  expect pair_from(["om/text.1 am/text.1", "om/answers.1 am/answers.2"]) == "none"
+  expect pair_from(["om/text.1 am/text.2", "om/answers.1 am/answers.1"]) == "none"
+}
+
+test "an older revision is chosen when only it has a partner" {
+  first: List<Str> = ["om/text.1 am/text.1", "om/answers.1 am/answers.1"]
+  text = "om/text.2 am/text.2 minor"
+  answers = "om/answers.2 am/answers.2 minor"
+  expect pair_from(first + [each(text, answers)]) == "om/text.1 om/answers.1"
+  expect pair_from(first + [text, answers]) == "om/text.2 om/answers.2"
+}
+
+test "an older revision stands in for a minor one that can't be used, but not a substantive one" {
+  first: List<Str> = ["om/text.1 am/text.1", "om/answers.1 am/answers.1"]
+  state = each("draft", "deleted")
+  expect pair_from(first + ["om/text.2 am/text.1 minor {state}"]) == "om/text.1 om/answers.1"
+  expect pair_from(first + ["om/text.2 am/text.1 {state}"]) == "none"
+}
+
+test "revision 10 is newer than revision 9" {
+  expect pair_from(["om/text.10 am/text.1 minor", "om/text.9 am/text.1", "om/answers.1 om/text.9"])
+    == "om/text.10 om/answers.1"
+}
