@@ -24,6 +24,13 @@ pub spec fn is_fit_pair(history: History, language: Text, pair: Pair) -> Bool {
     and pair.text.original == pair.answers.original
 }
 
+pub spec fn is_fit_drawing(history: History, language: Text, name: Text, pick: Pick) -> Bool {
+  pick.id.series.part == :drawing(name)
+    and is_usable(history, pick)
+    and history.note_of(pick.id.series, pick.id.number) is some(note)
+    and (pick.id.series.language == language or not note.has_words)
+}
+
 fn pick_if_usable(history: History, id: Id) -> Pick? {
   claim if result is some(pick) { pick.id == id and is_usable(history, pick) }
 
@@ -49,6 +56,21 @@ pub fn choose_pair(history: History, language: Text) -> Pair? {
     if all_answers.first_where(each => each.original == text.original) is some(answers) {
       return Pair { text, answers }
     }
+  }
+
+  none
+}
+
+// Returns the language's own drawing if that's usable, and otherwise one without words.
+pub fn choose_drawing(history: History, language: Text, name: Text) -> Pick? {
+  claim if result is some(pick) { is_fit_drawing(history, language, name, pick) }
+
+  if usable_in(history, Series { language, part: :drawing(name) }).first() is some(own) {
+    return own
+  }
+
+  for id in history.ids_of(:drawing(name)) {
+    if history.is_wordless(id) and pick_if_usable(history, id) is some(shared) { return shared }
   }
 
   none

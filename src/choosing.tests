@@ -47,3 +47,41 @@ test "revision 10 is newer than revision 9" {
   expect pair_from(["om/text.10 am/text.1 minor", "om/text.9 am/text.1", "om/answers.1 om/text.9"])
     == "om/text.10 om/answers.1"
 }
+
+fn leaf_from(lines: [Str]) -> Text {
+  pick = choose_drawing(history_of(lines), "ti", "leaf") else return "none"
+  pick.id.label()
+}
+
+test "only a drawing without words is shared" {
+  expect leaf_from(["am/leaf.1 original wordless"]) == "am/leaf.1"
+  expect leaf_from(["am/leaf.1 original"]) == "none"
+  expect leaf_from(["am/root.1 original wordless"]) == "none"
+}
+
+test "a shared drawing has to be approved and up to date too" {
+  expect leaf_from(["am/leaf.1 original wordless draft"]) == "none"
+  expect leaf_from(["am/leaf.1 original wordless", "am/leaf.2 original"]) == "none"
+}
+
+test "labels that were added to a wordless drawing make it unshareable" {
+  expect leaf_from(["art/leaf.1 original wordless deleted", "am/leaf.1 art/leaf.1"]) == "none"
+}
+
+test "a language's own drawing comes first, until it falls behind its source" {
+  labeled: List<Str> = ["am/leaf.1 original wordless", "ti/leaf.1 am/leaf.1"]
+  expect leaf_from(labeled) == "ti/leaf.1"
+  expect leaf_from(labeled + ["am/leaf.2 original"]) == "none"
+  expect leaf_from(labeled + ["am/leaf.2 original wordless"]) == "am/leaf.2"
+}
+
+test "the choice among shared drawings doesn't depend on the order that they were found in" {
+  var lines: List<Str> = [
+    "om/leaf.1 original wordless",
+    "am/leaf.1 original wordless",
+    "am/leaf.2 original wordless minor",
+  ]
+
+  if each(false, true) { lines.reverse() }
+  expect leaf_from(lines) == "am/leaf.2"
+}

@@ -1,6 +1,6 @@
 // Every revision of one unit, in every language, and the chains of sources that link them.
 import ./notes { Note }
-import ./revisions { Id, Number, Series }
+import ./revisions { Id, Number, Part, Series }
 
 pub type Revision =
   | noted(Note, file: Text?)  // A note still records its revision after the file is deleted.
@@ -31,6 +31,16 @@ pub fn History.get(self, id: Id) -> read Revision? { (try @series.get(id.series)
 pub fn History.ids_in(self, series: Series) -> List<Id> {
   numbered = @series.get(series) else return []
   numbered.keys().sorted().reversed().map(number => Id { series, number })
+}
+
+// By language in alphabetical order, and then newest first.
+pub fn History.ids_of(self, part: Part) -> List<Id> {
+  of_part = @series.keys().filter(series => series.part == part)
+  of_part.sorted_by(series => series.language).flat_map(series => @ids_in(series))
+}
+
+pub fn History.is_wordless(self, id: Id) -> Bool {
+  @get(id) is some(:noted(note, _)) and not note.has_words
 }
 
 // The rules, for the claims. They share no code with what they judge.
