@@ -1,0 +1,38 @@
+import ./helpers { history_of }
+
+const amharic = Language { code: "am", name: "Amharic" }
+
+fn finished_unit(name: Str) -> Material {
+  Material {
+    unit: Unit { name, drawings: ["root", "leaf"] },
+    history: history_of([
+      "am/text.1 original",
+      "am/answers.1 am/text.1",
+      "am/leaf.1 original",
+      "art/root.1 original wordless",
+    ]),
+  }
+}
+
+fn finished_book() -> Book {
+  Book { languages: [amharic], materials: [finished_unit("plants"), finished_unit("food")] }
+}
+
+test "an edition has every unit and drawing, in the book's order" {
+  edition = assemble(finished_book(), amharic) else panic("the edition is blocked")
+  expect edition.chapters.map(chapter => chapter.unit) == ["plants", "food"]
+  expect edition.chapters[1].picks().map(pick => pick.file)
+    == ["am/text.1.md", "am/answers.1.md", "art/root.1.md", "am/leaf.1.md"]
+}
+
+test "one blocked unit blocks the edition" {
+  var book = finished_book()
+  edit material = book.materials[each(0, 1)]
+  match each(0..3) {
+    0 => material.unit.drawings.push("flower")
+    1 => material.stray_notes.push("am/txet.2.md.note")
+    else => material.history.put(helpers.id("am/answers.1"), :unclear("torn"))
+  }
+
+  expect assemble(book, amharic) is none
+}
