@@ -69,8 +69,10 @@ pub fn choose_drawing(history: History, language: Text, name: Text) -> Pick? {
     return own
   }
 
-  for id in history.ids_of(:drawing(name)) {
-    if history.is_wordless(id) and pick_if_usable(history, id) is some(shared) { return shared }
+  for series in history.series_of(:drawing(name)) {
+    for pick in usable_in(history, series) {
+      if history.is_wordless(pick.id) { return pick }
+    }
   }
 
   none

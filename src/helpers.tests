@@ -20,7 +20,10 @@ pub fn history_of(lines: [Str]) -> History {
     }
 
     file: Text? = if words.has("deleted") { none } else { "{words[0]}.md" }
-    made.put(id(words[0]), if words.has("unclear") { :unclear("torn") } else { :noted(note, file) })
+    made.put(
+      id(words[0]),
+      if words.has("unclear") { :unclear("has no note") } else { :noted(note, file) },
+    )
   }
 
   made

@@ -4,7 +4,7 @@ import ./revisions { Id, Number, Part, Series }
 
 pub type Revision =
   | noted(Note, file: Text?)  // A note still records its revision after the file is deleted.
-  | unclear(problem: Text)    // It exists, but nothing more can be trusted about it.
+  | unclear(problem: Text)    // It exists, but can't be trusted. `problem` is like "has no note".
 
 pub data History { series: Map<Series, Map<Number, Revision>> = Map() }
 
@@ -33,10 +33,9 @@ pub fn History.ids_in(self, series: Series) -> List<Id> {
   numbered.keys().sorted().reversed().map(number => Id { series, number })
 }
 
-// By language in alphabetical order, and then newest first.
-pub fn History.ids_of(self, part: Part) -> List<Id> {
-  of_part = @series.keys().filter(series => series.part == part)
-  of_part.sorted_by(series => series.language).flat_map(series => @ids_in(series))
+// In alphabetical order of language.
+pub fn History.series_of(self, part: Part) -> List<Series> {
+  @series.keys().filter(series => series.part == part).sorted_by(series => series.language)
 }
 
 pub fn History.is_wordless(self, id: Id) -> Bool {

@@ -55,7 +55,7 @@ test "every flaw along the chain is reported" {
 test "a source needs its note, but not its file" {
   expect flaws_with(["am/text.1 original deleted"]).is_empty()
   expect flaws_with(["om/text.1 am/text.7"]) == [flaw("am/text.7", :missing)]
-  expect flaws_with(["om/text.1 am/text.1 unclear"]) == [flaw("om/text.1", :unclear("torn"))]
+  expect flaws_with(["om/text.1 am/text.1 unclear"]) == [flaw("om/text.1", :unclear("has no note"))]
 }
 
 test "sources that go round in a circle are caught" {

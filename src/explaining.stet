@@ -1,0 +1,132 @@
+// Says why a unit is blocked, and why a newer revision was passed over. It decides nothing.
+import ./choosing
+import ./editions { Chapter, Material }
+import ./history { Flaw, History }
+import ./outline
+import ./revisions { Id, Series }
+
+// Begins a sentence about the revision `at`, with how `chain` leads to it.
+fn subject(chain: [Id], at: Id) -> Text {
+  if at == chain[0] { return at.label() }
+
+  position = chain.find(at) else panic("a flaw is on its own chain")
+  between = chain[1..position].map(id => id.label())
+  route = if between.is_empty() { "" } else { " by way of {between.join(" and ")}" }
+  "{chain[0].label()} comes{route} from {at.label()}, which"
+}
+
+fn describe(history: History, chain: [Id], flaw: Flaw) -> Text {
+  who = subject(chain, flaw.at)
+  match flaw.reason {
+    :missing => "missing: {who} isn't there"
+    :unclear(problem) => "unclear: {who} {problem}"
+    :unapproved => "unapproved: {who} isn't approved"
+    :circular => "circular: {who} is among its own sources"
+    :revised(number) => {
+      later = Id { ..flaw.at, number }
+      match history.get(later) {
+        some(:noted(_, _)) => "stale: {who} had a substantive revision in {later.label()}"
+        some(:unclear(problem)) =>
+          "maybe stale: {who} was revised in {later.label()}, which {problem}"
+        none => "maybe stale: {who} was revised in {later.label()}, which isn't there"
+      }
+    }
+  }
+}
+
+// Returns nothing if the revision is usable.
+fn why_unusable(history: History, id: Id) -> List<Text> {
+  traced = history.trace(id)
+  var reasons = traced.flaws.map(flaw => describe(history, traced.chain, flaw))
+  if history.get(id) is some(:noted(_, none)) {
+    reasons.push("missing: {id.label()} has a note, but no file")
+  }
+
+  reasons
+}
+
+// Only the newest revision is explained, since that's the one that somebody would mend.
+fn why_not_newest(history: History, series: Series) -> List<Text> {
+  newest = history.ids_in(series).first()
+    else return ["missing: there's no {series.language}/{series.part.label()}"]
+
+  why_unusable(history, newest)
+}
+
+fn why_not_shared(history: History, series: Series) -> List<Text> {
+  if history.ids_in(series).first() is some(newest)
+      and history.get(newest) is some(:noted(note, _))
+      and note.has_words {
+    return ["labeled: {newest.label()} has words, so it can't be shared"]
+  }
+
+  why_not_newest(history, series)
+}
+
+fn why_not_paired(history: History, language: Text) -> List<Text> {
+  text_series = Series { language, part: :text }
+  answer_series = Series { language, part: :answers }
+  texts = choosing.usable_in(history, text_series)
+  all_answers = choosing.usable_in(history, answer_series)
+
+  // When just one side has nothing usable, the other side isn't in the way.
+  var reasons = List<Text>()
+  if texts.is_empty() or not all_answers.is_empty() {
+    reasons.append(why_not_newest(history, text_series))
+  }
+
+  if all_answers.is_empty() or not texts.is_empty() {
+    reasons.append(why_not_newest(history, answer_series))
+  }
+
+  if texts.first() is some(text)
+      and all_answers.first() is some(answers)
+      and text.original != answers.original {
+    reasons.push(
+      "mismatched: {text.id.label()} goes back to {text.original.label()}, "
+        + "but {answers.id.label()} to {answers.original.label()}"
+    )
+  }
+
+  reasons
+}
+
+fn why_no_drawing(history: History, own: Series) -> List<Text> {
+  var reasons = why_not_newest(history, own)
+  if history.ids_in(own).is_empty() {
+    for other in history.series_of(own.part) { reasons.append(why_not_shared(history, other)) }
+  }
+
+  reasons
+}
+
+// Returns nothing if the unit is complete in this language.
+pub fn blockers(material: Material, language: Text) -> List<Text> {
+  var reasons = material.stray_notes.map(name => {
+    "stray: {name} isn't the note of a revision of anything that {outline.file_name} lists"
+  })
+
+  if choosing.choose_pair(material.history, language) is none {
+    reasons.append(why_not_paired(material.history, language))
+  }
+
+  for name in material.unit.drawings {
+    if choosing.choose_drawing(material.history, language, name) is none {
+      reasons.append(why_no_drawing(material.history, Series { language, part: :drawing(name) }))
+    }
+  }
+
+  reasons
+}
+
+// Says why a complete unit doesn't use the files that one would expect it to.
+pub fn passed_over(history: History, language: Text, chapter: Chapter) -> List<Text> {
+  var reasons = why_not_paired(history, language)
+  for pick in chapter.drawings {
+    own = Series { ..pick.id.series, language }
+    if not history.ids_in(own).is_empty() { reasons.append(why_not_newest(history, own)) }
+    if pick.id.series != own { reasons.append(why_not_shared(history, pick.id.series)) }
+  }
+
+  reasons
+}

@@ -1,0 +1,79 @@
+import ./helpers { history_of }
+import ./outline { Unit }
+
+// A unit that's complete in three languages. `changes` add to that, or replace part of it.
+fn plants(changes: [Str]) -> Material {
+  var lines: List<Str> = [
+    "am/text.1 original",
+    "om/text.1 am/text.1",
+    "ti/text.1 om/text.1",
+    "am/answers.1 am/text.1",
+    "om/answers.1 am/answers.1",
+    "ti/answers.1 am/answers.1",
+    "am/leaf.1 original wordless",
+  ]
+
+  lines.extend(changes)
+  Material { unit: Unit { name: "plants", drawings: ["leaf"] }, history: history_of(lines) }
+}
+
+fn blocked(changes: [Str]) -> Text { blockers(plants(changes), "ti").join("\n") }
+
+fn remarks(changes: [Str]) -> Text {
+  material = plants(changes)
+  chapter = editions.make_chapter(material, "ti") else panic("the unit is blocked")
+  passed_over(material.history, "ti", chapter).join("\n")
+}
+
+expect blocked([]) == "" and remarks([]) == ""
+
+test "a stale translation is shown with its chain, and the revision that it missed" {
+  expect blocked(["am/text.2 original"]) == """
+    stale: ti/text.1 comes by way of om/text.1 from am/text.1, which had a substantive revision in am/text.2
+    stale: ti/answers.1 comes by way of am/answers.1 from am/text.1, which had a substantive revision in am/text.2
+    """
+  expect blocked(["om/text.3 am/text.1 minor"])
+    == "maybe stale: ti/text.1 comes from om/text.1, which was revised in om/text.2, which isn't there"
+  expect blocked(["om/text.2 am/text.1 unclear"])
+    == "maybe stale: ti/text.1 comes from om/text.1, which was revised in om/text.2, which has no note"
+}
+
+test "each other flaw has its own words" {
+  expect blocked(["ti/text.1 om/text.1 draft"]) == "unapproved: ti/text.1 isn't approved"
+  expect blocked(["ti/text.1 om/text.4"])
+    == "missing: ti/text.1 comes from om/text.4, which isn't there"
+  expect blocked(["ti/text.1 om/text.1 deleted"]) == "missing: ti/text.1 has a note, but no file"
+  expect blocked(["ti/text.1 om/text.1 unclear"]) == "unclear: ti/text.1 has no note"
+  expect blocked(["om/text.1 ti/text.1"]) == "circular: ti/text.1 is among its own sources"
+  expect blockers(plants([]), "so")
+    == ["missing: there's no so/text", "missing: there's no so/answers"]
+}
+
+test "a mismatch names both source revisions" {
+  expect blocked(["am/text.2 original minor", "ti/text.1 am/text.2"])
+    == "mismatched: ti/text.1 goes back to am/text.2, but ti/answers.1 to am/text.1"
+}
+
+test "a draft that isn't in the way isn't called a blocker" {
+  expect blocked(["ti/text.2 om/text.1 minor draft", "ti/answers.1 am/answers.1 draft"])
+    == "unapproved: ti/answers.1 isn't approved"
+}
+
+test "a drawing's blocker says why it can't be shared, unless the language has its own" {
+  expect blocked(["am/leaf.1 original"])
+    == "missing: there's no ti/leaf\nlabeled: am/leaf.1 has words, so it can't be shared"
+  expect blocked(["am/leaf.1 original wordless draft"])
+    == "missing: there's no ti/leaf\nunapproved: am/leaf.1 isn't approved"
+  expect blocked(["ti/leaf.1 am/leaf.1", "am/leaf.2 original"])
+    == "stale: ti/leaf.1 comes from am/leaf.1, which had a substantive revision in am/leaf.2"
+}
+
+test "what a complete unit passed over is explained" {
+  expect remarks(["ti/text.2 om/text.1 minor draft"]) == "unapproved: ti/text.2 isn't approved"
+  expect remarks(["am/text.2 original minor", "ti/text.2 am/text.2 minor"])
+    == "mismatched: ti/text.2 goes back to am/text.2, but ti/answers.1 to am/text.1"
+  expect remarks(["ti/leaf.1 am/leaf.1", "am/leaf.2 original wordless"])
+    == "stale: ti/leaf.1 comes from am/leaf.1, which had a substantive revision in am/leaf.2"
+  expect remarks(["am/leaf.2 original minor"])
+    == "labeled: am/leaf.2 has words, so it can't be shared"
+}
