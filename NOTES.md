@@ -16,7 +16,7 @@ otherwise.
 ## Rules that must always hold
 1. Nothing is staged unless it's approved, along with everything that it was made from.
 2. Nothing is staged once it, or any source along its chain, has had a substantive revision. A
-   revision whose note is missing or can't be read counts as substantive.
+   revision whose note is missing or unclear counts as substantive.
 3. An edition never has words in another language. Only drawings without words are shared.
 4. A unit and its answers always come from the same revision of the original text.
 5. An edition is staged whole or not at all: every unit, with its text, answers and drawings.

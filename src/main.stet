@@ -4,6 +4,7 @@ import io
 import system
 import ./fields { Mistake }
 import ./outline
+import ./reading
 
 // Lists the language editions of the textbook in the folder BOOK.
 data Options { book: cli.File }
@@ -19,13 +20,13 @@ fn report_error(exit_code: u8, message: Str) -> u8 {
 
 fn main() -> u8 {
   options = cli.read<Options>("editions") catch e { return cli.report(e) }
-  contents = outline.parse(io.read("{options.book.path()}/{outline.file_name}")) catch e {
+  survey = reading.survey(io.Folder.open_to_read(options.book.path())) catch e {
     return report_error(exit_bad_input, match e {
       io.Error(failure) => failure.unquoted()
       Mistake(mistake) => "{outline.file_name}: {mistake.describe()}"
     })
   }
 
-  for language in contents.languages { Console.print("{language.name} ({language.code})") }
+  for language in survey.book.languages { Console.print("{language.name} ({language.code})") }
   0
 }

@@ -1,0 +1,79 @@
+import file_details
+import system { FakeDisk }
+import ./helpers { id }
+import ./notes { Note }
+
+const approved = Note { source: none, is_approved: true }
+
+fn disk_with_book() -> FakeDisk {
+  var disk = FakeDisk.new()
+  disk.files["book/book.txt"] = copy "edition: am\nunit: plants\ndrawing: leaf\nunit: water".bytes
+  disk.files["book/plants/am/text.1.md"] = []
+  disk.files["book/plants/am/text.1.note"] = copy "source: original\napproved: yes".bytes
+  disk
+}
+
+with Fs, Disk, FileInfo, FileControl = disk_with_book()
+
+fn surveyed() -> Survey { survey(io.Folder.open_to_read("book")) }
+
+fn revision(name: Str) -> Revision? { surveyed().book.materials[0].history.get(id(name)) }
+
+test "a file is matched with its note, and a unit with no folder has no revisions" {
+  expect revision("am/text.1") == :noted(approved, "am/text.1.md")
+  expect surveyed().book.materials[1].history.series.is_empty()
+  expect surveyed().ignored.is_empty()
+}
+
+test "a note outlives its file" {
+  io.remove("book/plants/am/text.1.md")
+  expect revision("am/text.1") == :noted(approved, none)
+}
+
+test "a revision is unclear without one good note" {
+  io.save("book/plants/am/text.2.md", "")
+  expect revision("am/text.2") == :unclear("has no note")
+  io.save("book/plants/am/text.2.note", "approved: maybe")
+  expect revision("am/text.2")
+    == :unclear("has a mistake in its note (line 1: approved has to be yes or no)")
+  io.save("book/plants/am/text.1.md.note", "")
+  expect revision("am/text.1")
+    == :unclear("has more than one note (am/text.1.md.note, am/text.1.note)")
+}
+
+test "an approval isn't guessed to be for one of two files" {
+  io.save("book/plants/am/text.01.odt", "")
+  expect revision("am/text.1") == :unclear("has more than one file (am/text.01.odt, am/text.1.md)")
+}
+
+test "a link isn't followed" {
+  io.remove("book/plants/am/text.1.md")
+  file_details.make_symlink("../../book.txt", "book/plants/am/text.1.md")
+  file_details.make_symlink("plants", "book/water")
+  expect revision("am/text.1") == :unclear("has something that isn't a plain file (am/text.1.md)")
+  expect surveyed().ignored == ["water"]
+}
+
+test "a note that fits nothing is a stray, other such files are listed, and hidden ones aren't" {
+  for path in [
+    "plants/am/txet.2.note",
+    "plants/text.2.note",
+    "plants/am/text 2.md",
+    "plants/am/old/text.2.note",
+    "plants/am/._text.1.note",
+    "plants/.drafts/text.2.note",
+    "soil/am/text.1.note",
+    ".git/config",
+    "minutes.txt",
+  ] {
+    Fs.files["book/{path}"] = []
+  }
+
+  expect surveyed().book.materials[0].stray_notes == ["am/txet.2.note", "text.2.note"]
+  expect surveyed().ignored == ["soil", "plants/am/old", "plants/am/text 2.md"]
+}
+
+test "a note that the disk won't give up is a failure, and not a blocker" {
+  Fs.denied = ["book/plants/am/text.1.note"]
+  expect surveyed() fails io.Error { reason: :denied, .. }
+}
