@@ -54,3 +54,7 @@ pub fn assemble(book: Book, language: Language) -> Edition? {
   for material in book.materials { chapters.push(try make_chapter(material, language.code)) }
   Edition { language, chapters }
 }
+
+pub fn assemble_complete(book: Book) -> List<Edition> {
+  book.languages.filter_map(language => assemble(book, language))
+}

@@ -4,4 +4,7 @@ set -eu
 
 mkdir book
 printf 'edition: am Amharic\nunit: plants\n' > book/book.txt
-test "$("$PROGRAM" book)" = 'Amharic (am)'
+code=0
+"$PROGRAM" book > preview || code=$?
+test "$code" = 1
+grep -qF "missing: there's no am/text" preview

@@ -1,0 +1,66 @@
+// The report of what each complete edition holds, and what blocks the others.
+import printf
+import ./editions { Book, Edition }
+import ./explaining
+import ./layout { Placement }
+import ./outline { Language }
+import ./reading { Survey }
+
+fn describe_placement(placement: Placement, language: Language) -> Text {
+  pick = placement.pick
+  chain = pick.chain.map(id => id.label()).join(" <- ")
+  remark = if pick.id.series.language == language.code { "" } else { " (shared, no words)" }
+  "  {placement.to} <- {chain}{remark}"
+}
+
+fn describe_complete(book: Book, edition: Edition) -> List<Text> {
+  language = edition.language
+  var lines: List<Text> = ["{language.name} ({language.code}): complete"]
+  for index, chapter in edition.chapters {
+    for placement in layout.place_chapter(edition, index) {
+      lines.push(describe_placement(placement, language))
+    }
+
+    for reason in explaining.passed_over(book.materials[index].history, language.code, chapter) {
+      lines.push("    passed over, {reason}")
+    }
+  }
+
+  lines
+}
+
+fn describe_blocked(book: Book, language: Language) -> List<Text> {
+  var lines: List<Text> = ["{language.name} ({language.code}): blocked"]
+  for material in book.materials {
+    reasons = explaining.blockers(material, language.code)
+    if not reasons.is_empty() { lines.push("  {material.unit.name}") }
+    for reason in reasons { lines.push("    {reason}") }
+  }
+
+  lines
+}
+
+// `complete` has the editions that could be assembled from the survey's book.
+pub fn describe(survey: Survey, complete: [Edition]) -> Text {
+  book = survey.book
+  var lines = List<Text>()
+  for language in book.languages {
+    lines.append(match complete.first_where(edition => edition.language == language) {
+      some(edition) => describe_complete(book, edition)
+      none => describe_blocked(book, language)
+    })
+
+    lines.push("")
+  }
+
+  if not survey.ignored.is_empty() {
+    lines.push("Ignored, since they're links or fit nothing in {outline.file_name}:")
+    for path in survey.ignored { lines.push("  {path}") }
+    lines.push("")
+  }
+
+  lines.push("Complete editions: {complete.size} of {book.languages.size}")
+
+  // Names and notes come from other people, and could hold a terminal's escape codes.
+  lines.map(line => printf.replace_control_chars(line) + "\n").join("")
+}
