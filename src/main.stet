@@ -1,5 +1,6 @@
-// editions BOOK
+// editions BOOK [--out FOLDER]
 import cli
+import error
 import io
 import system
 import ./editions
@@ -7,36 +8,68 @@ import ./fields { Mistake }
 import ./outline
 import ./preview
 import ./reading
+import ./staging
 
-// Previews the language editions of the textbook in the folder BOOK.
-data Options { book: cli.File }
+// Previews the language editions of the textbook in the folder BOOK, and stages the complete ones.
+data Options {
+  book: cli.File,
+  out: cli.File?,  // copy the complete editions to this new folder
+}
 
-Options is cli.Cli { book as "BOOK" }
+Options is cli.Cli { book as "BOOK", out as "-o --out FOLDER" }
+
+type OutIsInBook {}
 
 const exit_blocked: u8 = 1
-const exit_bad_input: u8 = 2
-
-// Prints the message on standard error, with any control characters escaped, and returns the code.
-fn report_error(exit_code: u8, message: Str) -> u8 {
-  io.report(exit_code, "editions: {system.unquoted_line(message)}")
-}
+const exit_failed: u8 = 2
 
 // Returns whether every edition is complete.
 fn run(options: Options) -> Bool {
+  // A preview changes nothing.
+  claim never uses files except [files.read, staging.stage]
+  claim if options.out is none { staging.stage never called }
+
   folder = io.Folder.open_to_read(options.book.path())
+  if options.out is some(out) and io.is_within(out.path(), options.book.path()) {
+    fail OutIsInBook {}
+  }
+
   survey = reading.survey(folder)
   complete = editions.assemble_complete(survey.book)
-  io.with_stdout(add => add(preview.describe(survey, complete)))
+  print(preview.describe(survey, complete))
+  if options.out is some(out) {
+    if complete.is_empty() {
+      print("Nothing was staged.\n")
+    } else {
+      staging.stage(folder, complete, out.path())
+      print("Staged: {complete.map(edition => edition.language.code).join(", ")}\n")
+    }
+  }
+
   complete.size == survey.book.languages.size
+}
+
+fn print(text: Str) { io.with_stdout(add => add(text)) }
+
+fn describe_staging_failure(failure: error.Error) -> Text {
+  if failure.code == "exists" {
+    return "--out has to be a new or empty folder: {failure.detail()}"
+  }
+
+  "couldn't stage: {failure.detail()}"
 }
 
 fn main() -> u8 {
   options = cli.read<Options>("editions") catch e { return cli.report(e) }
   is_all_complete = run(options) catch e {
-    return match e {
-      io.Error(failure) => report_error(exit_bad_input, failure.unquoted())
-      Mistake(mistake) => report_error(exit_bad_input, "{outline.file_name}: {mistake.describe()}")
+    message = match e {
+      io.Error(failure) => failure.unquoted()
+      error.Error(failure) => describe_staging_failure(failure)
+      Mistake(mistake) => "{outline.file_name}: {mistake.describe()}"
+      OutIsInBook(_) => "--out can't be inside the book's folder"
     }
+
+    return io.report(exit_failed, "editions: {system.unquoted_line(message)}")
   }
 
   if is_all_complete { 0 } else { exit_blocked }

@@ -1,5 +1,6 @@
 // These tests run the real main on a simulated machine.
-import server/scenarios { CommandResult, run_command, write_file }
+import file_details
+import server/scenarios { CommandResult, main_host, run_command, write_file }
 
 // Adds a revision of the unit on plants. The file holds its own name.
 fn add_revision(name: Str, source: Str, more: Str = "approved: yes") {
@@ -83,4 +84,85 @@ test "a book that's missing or has a wrong book.txt exits with 2" with scenarios
     expect run_command("book")
       == CommandResult { exit_code: 2, stderr: "editions: book.txt: it lists no unit\n" }
   })
+}
+
+// Returns each file below the folder, with what it holds.
+fn files_in(folder: Str) -> List<Text> {
+  main_host()
+    .edit_disk(disk => {
+      disk.files.filter_map((path, contents) => {
+        "{try path.strip_prefix("{folder}/")} = {contents.utf8_lossy()}"
+      })
+    })
+    .sorted()
+}
+
+const staged_amharic: List<Text> = [
+  "am/01-plants/answers.md = am/answers.1.md",
+  "am/01-plants/leaf.svg = am/leaf.1.svg",
+  "am/01-plants/text.md = am/text.1.md",
+]
+
+test "the complete editions are copied after the preview, and the book is left alone"
+    with scenarios {
+  with_book(() => {
+    book_before = files_in("book")
+    expect run_command("book --out press")
+      == CommandResult { stdout: run_command("book").stdout + "Staged: am, om\n" }
+    expect files_in("press")
+      == staged_amharic + [
+        "om/01-plants/answers.md = om/answers.1.md",
+        "om/01-plants/leaf.svg = am/leaf.1.svg",
+        "om/01-plants/text.odt = om/text.1.odt",
+      ]
+
+    expect files_in("book") == book_before
+  })
+}
+
+test "nothing of a blocked edition is copied" with scenarios {
+  with_book(() => {
+    add_revision("om/answers.1.md", "am/answers.1", "approved: no")
+    expect run_command("book --out press").exit_code == 1
+    expect files_in("press") == staged_amharic
+
+    add_revision("am/text.2.md", "original")
+    outcome = run_command("book --out later")
+    expect outcome.exit_code == 1 and outcome.stdout.ends_with("0 of 2\nNothing was staged.\n")
+    expect files_in("later").is_empty()
+  })
+}
+
+test "staging refuses a folder that's in use, or inside the book" with scenarios {
+  with_book(() => {
+    write_file("press/cover.txt", "mine")
+    outcome = run_command("book --out press")
+    expect outcome.exit_code == 2
+    expect outcome.stderr
+      == "editions: --out has to be a new or empty folder: \"press\": it already exists\n"
+    expect files_in("press") == ["cover.txt = mine"]
+    expect run_command("book --out {each("book", "book/press")}") == CommandResult {
+      exit_code: 2,
+      stderr: "editions: --out can't be inside the book's folder\n",
+    }
+  })
+}
+
+test "a file that can't be read is named, and nothing is staged" with scenarios {
+  with_book(() => {
+    main_host().run_function(() => file_details.chmod("book/plants/om/text.1.odt", 0))
+    outcome = run_command("book --out press")
+    expect outcome.exit_code == 2
+    expect outcome.stderr == "editions: book/plants/om/text.1.odt: access is denied\n"
+    expect files_in("press").is_empty()
+  })
+}
+
+test "whatever fails, the editions are staged whole or not at all" with scenarios {
+  with_book(() => scenarios.check_all_or_nothing("book --out press"))
+}
+
+test "two runs at once act as if one ran after the other" with scenarios {
+  second = each("book --out press", "book")
+  with_book(() => scenarios.check_concurrent("book --out press", second, busy: ["busy"]))
 }
