@@ -1,4 +1,6 @@
+import ./explaining
 import ./helpers { history_of }
+import ./model
 
 const amharic = Language { code: "am", name: "Amharic" }
 
@@ -35,4 +37,35 @@ test "one blocked unit blocks the edition" {
   }
 
   expect assemble(book, amharic) is none
+}
+
+fn material_of(world: model.World) -> Material {
+  lines = world.rows.map(row => {
+    var line = "{row.name.path()} {row.source.map(source => source.path()) else "original"}"
+    if not row.is_approved { line += " draft" }
+    if row.is_minor { line += " minor" }
+    if not row.has_words { line += " wordless" }
+    if not row.has_file { line += " deleted" }
+    if not row.has_note { line += " unclear" }
+    line
+  })
+
+  Material {
+    unit: Unit { name: "plants", drawings: ["leaf"] },
+    history: history_of(lines.map(line => line[..])),
+  }
+}
+
+test "after each step, every language's files match the model's" (steps: List<model.Step>) {
+  var world = model.World.new()
+  for step in steps {
+    world.apply(step)
+    material = material_of(world)
+    for language in model.Language.all {
+      chapter = make_chapter(material, language.name)
+      expect chapter.map(made => made.picks().map(pick => pick.id.label()))
+        == world.edition(language).map(names => names.map(name => name.path()))
+      expect explaining.blockers(material, language.name).is_empty() == (chapter is not none)
+    }
+  }
 }

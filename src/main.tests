@@ -1,6 +1,7 @@
 // These tests run the real main on a simulated machine.
 import file_details
 import server/scenarios { CommandResult, main_host, run_command, write_file }
+import ./model
 
 // Adds a revision of the unit on plants. The file holds its own name.
 fn add_revision(name: Str, source: Str, more: Str = "approved: yes") {
@@ -165,4 +166,49 @@ test "whatever fails, the editions are staged whole or not at all" with scenario
 test "two runs at once act as if one ran after the other" with scenarios {
   second = each("book --out press", "book")
   with_book(() => scenarios.check_concurrent("book --out press", second, busy: ["busy"]))
+}
+
+fn write_world(world: model.World) {
+  write_file("book/book.txt", "edition: am\nedition: om\nedition: ti\nunit: plants\ndrawing: leaf")
+  for row in world.rows {
+    path = row.name.path()
+    note = [
+      "source: {row.source.map(source => source.path()) else "original"}",
+      "approved: {if row.is_approved { "yes" } else { "no" }}",
+      "change: {if row.is_minor { "minor" } else { "substantive" }}",
+      "words: {if row.has_words { "yes" } else { "no" }}",
+    ]
+
+    if row.has_file { write_file("book/plants/{path}.md", path) }
+    if row.has_note { write_file("book/plants/{path}.note", note.join("\n")) }
+  }
+}
+
+// A long list of random steps nearly always blocks everything.
+type FewSteps = List<model.Step> where it.size <= 8
+
+test "what's staged matches the model, and the rest have blockers" (steps: FewSteps)
+    with scenarios {
+  var world = model.World.new()
+  for step in steps { world.apply(step) }
+  scenarios.run(main, autostart: false, () => {
+    write_world(world)
+    outcome = run_command("book --out press")
+    var expected = List<Text>(), exit_code = 0
+    for language in model.Language.all {
+      code = language.name
+      names = world.edition(language) else {
+        expect outcome.stdout.contains("{code} ({code}): blocked\n  plants\n    ")
+        exit_code = 1
+        continue
+      }
+
+      for name in names {
+        expected.push("{code}/01-plants/{name.part.name}.md = {name.path()}")
+      }
+    }
+
+    expect files_in("press") == expected.sorted()
+    expect outcome.exit_code == exit_code
+  })
 }

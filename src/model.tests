@@ -1,0 +1,125 @@
+// A slow, plain version of SPEC.md for a book of one unit. It calls none of the program's code.
+
+pub type Language = am | om | ti
+pub type Part = text | answers | leaf
+pub data Name { language: Language, part: Part, number: Int }
+
+pub data Row {
+  name: Name,
+  source: Name?,
+  is_approved: Bool = true,
+  is_minor: Bool = false,
+  has_words: Bool = true,
+  has_file: Bool = true,
+  has_note: Bool = true,
+}
+
+pub data World { rows: List<Row> }
+
+pub type Mishap = draft | deleted | no_note | skips_a_number | overwrites | lost_source
+
+// Somebody saves a revision, made from the newest one in `from`. If that's its own language, it's
+// an original, or answers that are written from the text.
+pub data Step {
+  language: Language,
+  part: Part,
+  from: Language,
+  is_minor: Bool,
+  is_wordless: Bool,
+  mishap: Mishap?,
+}
+
+pub fn Name.path(self) -> Text { "{@language.name}/{@part.name}.{@number}" }
+
+// Every edition starts out complete, with Tigrinya translated by way of Afaan Oromo.
+pub fn World.new() -> World {
+  var world = World { rows: [] }
+  for part in Part.all {
+    world.apply(plain_step(:am, part, :am))
+    world.apply(plain_step(:om, part, :am))
+    if part is not :leaf { world.apply(plain_step(:ti, part, :om)) }
+  }
+
+  for edit row in world.rows {
+    if row.name.path() == "am/leaf.1" { row.has_words = false }
+  }
+
+  world
+}
+
+fn plain_step(language: Language, part: Part, from: Language) -> Step {
+  Step { language, part, from, is_minor: false, is_wordless: false, mishap: none }
+}
+
+fn World.newest(self, language: Language, part: Part) -> Int {
+  in_series = @rows.filter(row => row.name.language == language and row.name.part == part)
+  in_series.map(row => row.name.number).max() else 0
+}
+
+fn World.source_for(self, step: Step) -> Name? {
+  if step.from == step.language and step.part is not :answers { return none }
+  part = if step.from == step.language { Part.text } else { step.part }
+  newest = @newest(step.from, part)
+  number = if step.mishap == :lost_source or newest == 0 { newest + 1 } else { newest }
+  Name { language: step.from, part, number }
+}
+
+pub fn World.apply(edit self, step: Step) {
+  newest = @newest(step.language, step.part)
+  number = match step.mishap {
+    some(:skips_a_number) => newest + 2
+    some(:overwrites) if newest > 0 => newest
+    else => newest + 1
+  }
+
+  row = Row {
+    name: Name { language: step.language, part: step.part, number },
+    source: @source_for(step),
+    is_approved: step.mishap != :draft,
+    is_minor: step.is_minor,
+    has_words: not (step.part is :leaf and step.is_wordless),
+    has_file: step.mishap != :deleted,
+    has_note: step.mishap != :no_note,
+  }
+
+  @rows.retain(other => other.name != row.name)
+  @rows.push(row)
+}
+
+fn World.noted(self, name: Name) -> Row? {
+  @rows.first_where(row => row.name == name and row.has_note)
+}
+
+// Returns the original, if everything from `name` back to it is approved and hasn't been revised.
+fn World.good_original(self, name: Name, depth: Int = 0) -> Name? {
+  row = try @noted(name)
+  if depth > @rows.size or not row.is_approved { return none }
+  for number in name.number + 1..=@newest(name.language, name.part) {
+    if not (try @noted(Name { ..name, number })).is_minor { return none }
+  }
+
+  if row.source is some(source) { @good_original(source, depth + 1) } else { name }
+}
+
+// Returns the text, the answers and the drawing of an edition, or none if it's blocked.
+pub fn World.edition(self, language: Language) -> List<Name>? {
+  usable = @rows.filter(row => row.has_file and @good_original(row.name) is not none)
+  own = usable.map(row => row.name).filter(name => name.language == language)
+  var pairs = List<(Name, Name)>()
+  for text in own.filter(name => name.part is :text) {
+    for answers in own.filter(name => name.part is :answers) {
+      if @good_original(text) == @good_original(answers) { pairs.push((text, answers)) }
+    }
+  }
+
+  (text, answers) = try pairs.max_by(pair => (pair.0.number, pair.1.number))
+  leaves = usable.filter(row => {
+    row.name.part is :leaf and (row.name.language == language or not row.has_words)
+  })
+
+  leaf = try leaves.map(row => row.name).min_by(name => {
+    (name.language != language, Int(name.language), -name.number)
+  })
+
+  [text, answers, leaf]
+}
