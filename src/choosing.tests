@@ -85,3 +85,7 @@ test "the choice among shared drawings doesn't depend on the order that they wer
   if each(false, true) { lines.reverse() }
   expect leaf_from(lines) == "am/leaf.2"
 }
+
+test "a wordless drawing is shared even if it was made from a labeled one" {
+  expect leaf_from(["am/leaf.1 original", "om/leaf.1 am/leaf.1 wordless"]) == "om/leaf.1"
+}
