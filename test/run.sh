@@ -1,10 +1,45 @@
 #!/bin/sh
-# Tries the built program, $PROGRAM. It runs in an empty folder.
+# Takes the built program, $PROGRAM, through the sample book. It runs in an empty folder.
 set -eu
 
-mkdir book
-printf 'edition: am Amharic\nunit: plants\n' > book/book.txt
-code=0
-"$PROGRAM" book > preview || code=$?
-test "$code" = 1
-grep -qF "missing: there's no am/text" preview
+# Runs the program, saves what it prints in the file output, and checks its exit code.
+expect_exit() {
+  expected=$1
+  shift
+  code=0
+  "$PROGRAM" "$@" > output 2>&1 || code=$?
+  [ "$code" = "$expected" ] || { echo "$*: exit $code, not $expected: $(cat output)"; exit 1; }
+}
+
+# Adds an approved revision, given its file and its source.
+add_revision() {
+  echo "$1" > "book/$1"
+  printf 'source: %s\napproved: yes\n' "$2" > "book/${1%.*}.note"
+}
+
+cp -R "$(dirname "$0")/../example" book
+
+# Tigrinya has a stale unit and lacks a labeled drawing.
+expect_exit 1 book --out first
+grep -qF 'stale: ti/text.1 comes by way of om/text.1 from am/text.1' output
+grep -qF "missing: there's no ti/leaf" output
+test "$(echo first/*)" = 'first/am first/om'
+cmp book/water/om/text.2.md first/om/02-water/text.md
+cmp book/water/am/drop.1.svg first/om/02-water/drop.svg
+cmp book/plants/om/leaf.1.svg first/om/01-plants/leaf.svg
+
+add_revision water/ti/text.2.md om/text.2
+add_revision plants/ti/leaf.1.svg am/leaf.1
+expect_exit 2 book --out first
+test ! -e first/ti
+
+mkdir second
+expect_exit 0 book --out second
+cmp book/water/ti/text.2.md second/ti/02-water/text.md
+
+# A link doesn't get the output into the book, and a pipe in place of a note doesn't hang the run.
+ln -s book alias
+expect_exit 2 book --out alias/third
+mkfifo book/water/am/text.3.note
+expect_exit 1 book
+grep -qF 'Complete editions: 0 of 3' output

@@ -1,0 +1,2 @@
+source: original
+approved: yes

@@ -1,0 +1,2 @@
+source: am/answers.1
+approved: yes

@@ -1,0 +1,2 @@
+source: am/leaf.1
+approved: yes

@@ -1,0 +1,2 @@
+source: am/text.1
+approved: yes

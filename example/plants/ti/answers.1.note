@@ -1,0 +1,2 @@
+source: ti/text.1
+approved: yes

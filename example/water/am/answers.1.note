@@ -1,0 +1,2 @@
+source: am/text.2
+approved: yes

@@ -1,0 +1,3 @@
+source: original
+words: no
+approved: yes

@@ -1,0 +1,1 @@
+# ውሃ (90 °C)

@@ -1,0 +1,1 @@
+# ውሃ (100 °C)

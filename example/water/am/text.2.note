@@ -1,0 +1,4 @@
+# Corrects the boiling point.
+source: original
+change: substantive
+approved: yes

@@ -1,0 +1,1 @@
+# Bishaan (90 °C)

@@ -1,0 +1,1 @@
+# Bishaan (100 °C)

@@ -1,0 +1,3 @@
+source: am/text.2
+change: substantive
+approved: yes

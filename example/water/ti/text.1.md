@@ -1,0 +1,1 @@
+# ማይ (90 °C)

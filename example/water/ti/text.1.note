@@ -1,0 +1,2 @@
+source: om/text.1
+approved: yes
