@@ -1,0 +1,45 @@
+#!/usr/bin/env python3
+# Stages a book far larger than a real one with the built program, $PROGRAM: 120 units in 6
+# languages, each translated from the one before, with one long history and one large drawing.
+import filecmp
+import os
+import subprocess
+from pathlib import Path
+
+LANGUAGES = [f"l{n}" for n in range(6)]
+UNITS = [f"u{n}" for n in range(120)]
+PARTS = ["text", "answers", "d1", "d2", "d3", "d4"]
+LONG_HISTORY = 500
+
+
+def add_revision(unit, position, part, number):
+    if position > 0:
+        source = f"{LANGUAGES[position - 1]}/{part}.{number}"
+    else:
+        source = f"{LANGUAGES[0]}/text.{number}" if part == "answers" else "original"
+    folder = Path("book", unit, LANGUAGES[position])
+    folder.mkdir(parents=True, exist_ok=True)
+    (folder / f"{part}.{number}.txt").write_text(f"{folder} {part} {number}")
+    (folder / f"{part}.{number}.note").write_text(f"source: {source}\napproved: yes\nchange: minor\n")
+
+
+for unit in UNITS:
+    for position in range(len(LANGUAGES)):
+        for part in PARTS:
+            count = LONG_HISTORY if unit == "u0" and part in ("text", "answers") else 2
+            for number in range(1, count + 1):
+                add_revision(unit, position, part, number)
+
+drawings = "".join(f"drawing: {part}\n" for part in PARTS[2:])
+Path("book/book.txt").write_text(
+    "".join(f"edition: {language}\n" for language in LANGUAGES)
+    + "".join(f"unit: {unit}\n{drawings}" for unit in UNITS)
+)
+Path("book/u1/l5/d1.2.txt").write_bytes(os.urandom(50_000_000))
+
+subprocess.run([os.environ["PROGRAM"], "book", "--out", "press"], check=True, stdout=subprocess.DEVNULL)
+
+assert len(list(Path("press").glob("*/*/*"))) == len(LANGUAGES) * len(UNITS) * len(PARTS)
+assert Path("press/l5/001-u0/text.txt").read_text() == f"book/u0/l5 text {LONG_HISTORY}"
+assert Path("press/l5/120-u119/answers.txt").read_text() == "book/u119/l5 answers 2"
+assert filecmp.cmp("book/u1/l5/d1.2.txt", "press/l5/002-u1/d1.txt", shallow=False)
