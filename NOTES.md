@@ -21,3 +21,19 @@ otherwise.
 4. A unit and its answers always come from the same revision of the original text.
 5. An edition is staged whole or not at all: every unit, with its text, answers and drawings.
 6. A preview changes nothing, and staging never changes or removes a file that was already there.
+
+## Other rules
+- The newest usable text that has usable answers is chosen, and then the newest of those answers. The
+  preview says why a newer revision was passed over.
+- A language's own drawing comes before a shared one. Among shared ones, the first language in
+  alphabetical order wins, and then its newest revision.
+- A language's folder needn't be an edition, so `en` or `art` can hold sources and wordless drawings.
+- A revision number that's skipped counts as a substantive revision of those before it.
+- A revision with two files, two notes, no note, a mistake in its note, or a link in place of a file is
+  unclear. It blocks only what depends on it, or on the revisions before it.
+- A note that fits no part in book.txt blocks its unit in every edition, since it could be a
+  substantive revision under the wrong name. Other files that don't fit, links, and folders within a
+  language's folder are listed as ignored. Hidden files, and files beside book.txt, are skipped silently.
+- A name has only letters (in any script), digits, `-` and `_`, and upper and lower case differ.
+- A file that the disk won't let the command read ends the run, and nothing is staged.
+- If no edition is complete, the `--out` folder isn't made.
