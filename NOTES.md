@@ -34,6 +34,9 @@ otherwise.
 - A note that fits no part in book.txt blocks its unit in every edition, since it could be a
   substantive revision under the wrong name. Other files that don't fit, links, and folders within a
   language's folder are listed as ignored. Hidden files, and files beside book.txt, are skipped silently.
+- A revision also blocks its unit in every edition if its folder isn't an edition's, and differs only in
+  case from an edition's code or from another of the unit's folders, as `Am` does from `am`. So does a
+  folder beside book.txt that isn't listed, and differs only in case from the unit's name.
 - A name has only letters (in any script), digits, `-` and `_`, and upper and lower case differ.
 - A file that the disk won't let the command read ends the run, and nothing is staged.
 - If no edition is complete, the `--out` folder isn't made.

@@ -2,10 +2,10 @@
 import ./choosing { Pair, Pick }
 import ./history { History }
 import ./outline { Language, Unit }
+import ./strays { Stray }
 
-// What was found for one unit. A stray note is one that fits nothing in book.txt. It could be a
-// substantive revision under the wrong name, so it blocks the unit.
-pub data Material { unit: Unit, history: History, stray_notes: List<Text> = [] }
+// What was found for one unit. Any stray blocks it.
+pub data Material { unit: Unit, history: History, strays: List<Stray> = [] }
 
 pub data Book { languages: List<Language>, materials: List<Material> }
 
@@ -19,7 +19,7 @@ pub fn Chapter.picks(self) -> List<Pick> { [@pair.text, @pair.answers] + @drawin
 
 pub spec fn is_complete(material: Material, language: Text, chapter: Chapter) -> Bool {
   chapter.unit == material.unit.name
-    and material.stray_notes.is_empty()
+    and material.strays.is_empty()
     and choosing.is_fit_pair(material.history, language, chapter.pair)
     and chapter.drawings.size == material.unit.drawings.size
     and every at, name in material.unit.drawings {
@@ -30,7 +30,7 @@ pub spec fn is_complete(material: Material, language: Text, chapter: Chapter) ->
 pub fn make_chapter(material: Material, language: Text) -> Chapter? {
   claim if result is some(chapter) { is_complete(material, language, chapter) }
 
-  if not material.stray_notes.is_empty() { return none }
+  if not material.strays.is_empty() { return none }
   pair = try choosing.choose_pair(material.history, language)
   var drawings = List<Pick>()
   for name in material.unit.drawings {

@@ -4,6 +4,7 @@ import ./editions { Chapter, Material }
 import ./history { Flaw, History }
 import ./outline
 import ./revisions { Id, Series }
+import ./strays { Stray }
 
 // Begins a sentence about the revision `at`, with how `chain` leads to it.
 fn subject(chain: [Id], at: Id) -> Text {
@@ -100,12 +101,17 @@ fn why_no_drawing(history: History, own: Series) -> List<Text> {
   reasons
 }
 
+fn describe_stray(stray: Stray) -> Text {
+  match stray {
+    :note(path) =>
+      "stray: {path} isn't the note of a revision of anything that {outline.file_name} lists"
+    :lookalike(path, meant) => "stray: {path} may belong in the folder {meant}"
+  }
+}
+
 // Returns nothing if the unit is complete in this language.
 pub fn blockers(material: Material, language: Text) -> List<Text> {
-  var reasons = material.stray_notes.map(name => {
-    "stray: {name} isn't the note of a revision of anything that {outline.file_name} lists"
-  })
-
+  var reasons = material.strays.map(describe_stray)
   if choosing.choose_pair(material.history, language) is none {
     reasons.append(why_not_paired(material.history, language))
   }

@@ -76,6 +76,25 @@ test "the preview shows blockers, what was passed over and what was ignored" wit
   })
 }
 
+// Saves an approved substantive revision of the original text at `path`, and expects that to block
+// both editions for this one reason.
+fn expect_stray(path: Str, reason: Str) {
+  with_book(() => {
+    write_file("book/{path}.md", "")
+    write_file("book/{path}.note", "source: original\napproved: yes\n")
+    outcome = run_command("book --out press")
+    expect outcome.exit_code == 1 and files_in("press").is_empty()
+    expect outcome.stdout.count("blocked\n  plants\n    stray: {reason}\n\n") == 2
+  })
+}
+
+test "a revision in a folder with the wrong capitals blocks its unit" with scenarios {
+  match each(0..2) {
+    0 => expect_stray("plants/Am/text.2", "Am/text.2 may belong in the folder am")
+    else => expect_stray("Plants/am/text.2", "Plants/ may belong in the folder plants")
+  }
+}
+
 test "a book that's missing or has a wrong book.txt exits with 2" with scenarios {
   with_book(() => {
     expect run_command("nothing")

@@ -5,6 +5,7 @@ import ./history { History, Revision }
 import ./notes
 import ./outline { Unit }
 import ./revisions { Id }
+import ./strays
 
 // `ignored` has the paths that aren't part of the book, in case one was meant to be.
 pub data Survey { book: Book, ignored: List<Text> }
@@ -57,7 +58,7 @@ fn read_material(book: io.Folder, unit: Unit, edit ignored: List<Text>) -> Mater
     if revision_at(unit, entry.name) is some(id) {
       by_revision.get_or_insert(id, []).push(entry)
     } else if is_note(entry) {
-      material.stray_notes.push(entry.name)
+      material.strays.push(:note(entry.name))
     } else {
       ignored.push("{unit.name}/{entry.name}")
     }
@@ -70,13 +71,27 @@ fn read_material(book: io.Folder, unit: Unit, edit ignored: List<Text>) -> Mater
 // Fails if book.txt has a mistake, or the disk does. Any other mistake only blocks what it touches.
 pub fn survey(folder: io.Folder) -> Survey {
   contents = outline.parse(folder.read(outline.file_name))
-  var ignored = List<Text>(), materials = List<Material>()
+  var ignored = List<Text>(), materials = List<Material>(), unlisted = List<Text>()
   for entry in folder.list() {
     if is_hidden(entry.name) or entry.stat.kind is :file { continue }
     is_unit = entry.stat.kind is :folder and contents.units.any(unit => unit.name == entry.name)
-    if not is_unit { ignored.push(entry.name) }
+    if is_unit { continue }
+    ignored.push(entry.name)
+    if entry.stat.kind is :folder { unlisted.push(entry.name) }
   }
 
-  for unit in contents.units { materials.push(read_material(folder, unit, edit ignored)) }
+  codes = contents.languages.map(language => language.code)
+  for unit in contents.units {
+    var material = read_material(folder, unit, edit ignored)
+    material.strays.append(strays.misfiled(material.history, codes))
+    for name in unlisted {
+      if strays.looks_like(name, unit.name) {
+        material.strays.push(:lookalike("{name}/", unit.name))
+      }
+    }
+
+    materials.push(material)
+  }
+
   Survey { book: Book { languages: contents.languages, materials }, ignored }
 }

@@ -1,0 +1,43 @@
+// Finds what could be a substantive revision under the wrong name. Such a revision would make
+// nothing stale, so its unit is blocked until somebody has looked at it.
+import unicode
+import ./history { History }
+import ./revisions { Id, Series }
+
+pub type Stray =
+  | note(path: Text)                    // It fits nothing in book.txt.
+  | lookalike(path: Text, meant: Text)  // Its folder's name is nearly `meant`.
+
+// Whether the names differ, but only in case, or in how an accented letter was typed.
+pub fn looks_like(name: Str, other: Str) -> Bool {
+  name != other and unicode.name_key(name) == unicode.name_key(other)
+}
+
+// Any folder may hold sources, so one that isn't an edition's is only a stray if it seems to be
+// another's under the wrong name. `editions` has the codes that book.txt lists.
+pub fn misfiled(history: History, editions: [Text]) -> List<Stray> {
+  // An empty result means that no such folder is named like an edition, or like another folder.
+  claim if result.is_empty() {
+    every id: Id {
+      if history.get(id) is not none and not editions.has(id.series.language) {
+        not editions.any(code => looks_like(id.series.language, code))
+          and not history.series.keys().any(other => looks_like(id.series.language, other.language))
+      }
+    }
+  }
+
+  all_series = history.series.keys()
+  all_series
+    .filter(series => not editions.has(series.language))
+    .filter_map(series => why_misfiled(history, editions, series))
+}
+
+fn why_misfiled(history: History, editions: [Text], series: Series) -> Stray? {
+  first = Id { series, number: try (try history.series.get(series)).keys().min() }
+  if editions.first_where(code => looks_like(series.language, code)) is some(code) {
+    return :lookalike(first.label(), code)
+  }
+
+  other = try history.series.keys().first_where(each => looks_like(series.language, each.language))
+  :lookalike(first.label(), other.language)
+}
