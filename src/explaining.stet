@@ -106,6 +106,9 @@ fn describe_stray(stray: Stray) -> Text {
     :note(path) =>
       "stray: {path} isn't the note of a revision of anything that {outline.file_name} lists"
     :lookalike(path, meant) => "stray: {path} may belong in the folder {meant}"
+    :sequel(id, earlier) =>
+      "stray: {id.label()} has no revision before it, so it may be meant to follow one "
+        + "in another folder, such as {earlier.label()}"
   }
 }
 

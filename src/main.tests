@@ -95,6 +95,14 @@ test "a revision in a folder with the wrong capitals blocks its unit" with scena
   }
 }
 
+test "a revision in a misspelled language's folder blocks its unit" with scenarios {
+  expect_stray(
+    "plants/amh/text.2",
+    "amh/text.2 has no revision before it, so it may be meant to follow one "
+      + "in another folder, such as am/text.1",
+  )
+}
+
 test "a book that's missing or has a wrong book.txt exits with 2" with scenarios {
   with_book(() => {
     expect run_command("nothing")

@@ -7,6 +7,7 @@ import ./revisions { Id, Series }
 pub type Stray =
   | note(path: Text)                    // It fits nothing in book.txt.
   | lookalike(path: Text, meant: Text)  // Its folder's name is nearly `meant`.
+  | sequel(id: Id, earlier: Id)         // It has nothing before it, and could follow `earlier`.
 
 // Whether the names differ, but only in case, or in how an accented letter was typed.
 pub fn looks_like(name: Str, other: Str) -> Bool {
@@ -38,6 +39,22 @@ fn why_misfiled(history: History, editions: [Text], series: Series) -> Stray? {
     return :lookalike(first.label(), code)
   }
 
-  other = try history.series.keys().first_where(each => looks_like(series.language, each.language))
-  :lookalike(first.label(), other.language)
+  all_series = history.series.keys()
+  if all_series.first_where(each => looks_like(series.language, each.language)) is some(other) {
+    return :lookalike(first.label(), other.language)
+  }
+
+  :sequel(first, try could_follow(history, first))
+}
+
+// `first` is the first revision of its part in its folder. Returns the nearest one that it could be
+// meant to follow in another folder. Whatever was made from its own folder doesn't count, so a
+// source may join the book at any revision.
+fn could_follow(history: History, first: Id) -> Id? {
+  history.series_of(first.series.part)
+    .flat_map(series => history.ids_in(series))
+    .filter(id => {
+      id.number < first.number and not history.trace(id).chain.any(at => at.series == first.series)
+    })
+    .max_by(id => id.number)
 }

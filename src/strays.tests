@@ -1,4 +1,4 @@
-import ./helpers { history_of }
+import ./helpers { history_of, id }
 
 // `changes` add to a unit that's translated from Amharic.
 fn strays_with(changes: [Str]) -> List<Stray> {
@@ -23,4 +23,24 @@ test "other folders may hold sources, and book.txt may list editions that look a
   expect strays_with(["en/text.1 original", "en/text.2 original", "art/leaf.1 original"]).is_empty()
   expect misfiled(history_of(["am/text.1 original", "Am/text.1 am/text.1"]), ["am", "Am"])
     .is_empty()
+}
+
+test "a revision with nothing before it in an unlisted folder may follow another folder's" {
+  // The last of these folders begins with a Cyrillic letter.
+  name = "{each("amh", "ma", "Amharic", "\u{430}m")}/text.{each(2, 3)}"
+  expect strays_with(["{name} original {each("", "unclear")}"]) is [:sequel(found, _)]
+    and found == id(name)
+}
+
+test "a misfiled revision is still a stray once it has been revised or translated" {
+  expect strays_with([
+    "am/text.2 original",
+    "amh/text.3 original",
+    each("amh/text.4 original minor", "om/text.2 amh/text.3"),
+  ]) == [:sequel(id("amh/text.3"), id("am/text.2"))]
+}
+
+test "a source may join the book at any revision, and so may an edition" {
+  expect strays_with(["en/text.7 original", "am/text.1 en/text.{each(6, 7)}"]).is_empty()
+  expect strays_with([each("art/leaf.3 original wordless", "ti/text.2 am/text.1")]).is_empty()
 }
