@@ -51,13 +51,13 @@ fn material_of(world: model.World) -> Material {
   })
 
   Material {
-    unit: Unit { name: "plants", drawings: ["leaf"] },
+    unit: Unit { name: "plants", drawings: world.drawings.map(part => part.name) },
     history: history_of(lines.map(line => line[..])),
   }
 }
 
 test "after each step, every language's files match the model's" (steps: List<model.Step>) {
-  var world = model.World.new()
+  var world = model.World.new([:root, :leaf])
   for step in steps {
     world.apply(step)
     material = material_of(world)

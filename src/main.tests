@@ -195,10 +195,31 @@ test "two runs at once act as if one ran after the other" with scenarios {
   with_book(() => scenarios.check_concurrent("book --out press", second, busy: ["busy"]))
 }
 
-fn write_world(world: model.World) {
-  write_file("book/book.txt", "edition: am\nedition: om\nedition: ti\nunit: plants\ndrawing: leaf")
+type UnitName = water | plants | soil
+
+// Somebody saves a revision in one of the book's units.
+data Save { unit: UnitName, step: model.Step }
+
+// A long list of random steps nearly always blocks everything.
+type FewSaves = List<Save> where it.size <= 8
+
+// The units aren't in alphabetical order, and two of them have drawings with the same names.
+table drawings_of(unit: UnitName) -> List<model.Part> {
+  :water  => [:root, :leaf]
+  :plants => [:leaf, :root]
+  :soil   => []
+}
+
+// This varies with every part of the name, so a copy that takes another file's extension shows.
+fn extension_of(unit: UnitName, name: model.Name) -> Text {
+  extensions: List<Text> = [".md", ".odt", ".svg.gz", ""]
+  extensions[(Int(unit) + Int(name.language) + Int(name.part) + name.number) % extensions.size]
+}
+
+// Each file holds its own unit and name.
+fn write_unit(unit: UnitName, world: model.World) {
   for row in world.rows {
-    path = row.name.path()
+    path = "{unit.name}/{row.name.path()}"
     note = [
       "source: {row.source.map(source => source.path()) else "original"}",
       "approved: {if row.is_approved { "yes" } else { "no" }}",
@@ -206,36 +227,102 @@ fn write_world(world: model.World) {
       "words: {if row.has_words { "yes" } else { "no" }}",
     ]
 
-    if row.has_file { write_file("book/plants/{path}.md", path) }
-    if row.has_note { write_file("book/plants/{path}.note", note.join("\n")) }
+    if row.has_file {
+      write_file("book/{path}{extension_of(unit, row.name)}", path)
+    }
+
+    if row.has_note { write_file("book/{path}.note", note.join("\n")) }
   }
 }
 
-// A long list of random steps nearly always blocks everything.
-type FewSteps = List<model.Step> where it.size <= 8
+// `worlds` has one for each of the first few units.
+fn write_book(worlds: [model.World]) {
+  var lines: List<Text> = ["edition: ti", "edition: am", "edition: om"]
+  for at, world in worlds {
+    lines.push("unit: {UnitName.all[at].name}")
+    for part in world.drawings { lines.push("drawing: {part.name}") }
+    write_unit(UnitName.all[at], world)
+  }
 
-test "what's staged matches the model, and the rest have blockers" (steps: FewSteps)
-    with scenarios {
-  var world = model.World.new()
-  for step in steps { world.apply(step) }
+  write_file("book/book.txt", lines.join("\n"))
+}
+
+// Checks every staged file's place and contents, and which units are said to block each edition.
+fn expect_staged_as_modeled(worlds: [model.World]) {
   scenarios.run(main, autostart: false, () => {
-    write_world(world)
+    write_book(worlds)
     outcome = run_command("book --out press")
     var expected = List<Text>(), exit_code = 0
     for language in model.Language.all {
       code = language.name
-      names = world.edition(language) else {
-        expect outcome.stdout.contains("{code} ({code}): blocked\n  plants\n    ")
-        exit_code = 1
-        continue
+      var files = List<Text>(), blocked = List<Text>()
+      for at, world in worlds {
+        unit = UnitName.all[at]
+        names = world.edition(language) else {
+          blocked.push("  {unit.name}")
+          continue
+        }
+
+        for name in names {
+          place = "{code}/0{at + 1}-{unit.name}/{name.part.name}{extension_of(unit, name)}"
+          files.push("{place} = {unit.name}/{name.path()}")
+        }
       }
 
-      for name in names {
-        expected.push("{code}/01-plants/{name.part.name}.md = {name.path()}")
+      if blocked.is_empty() {
+        expect outcome.stdout.contains("{code} ({code}): complete\n")
+        expected.append(files)
+      } else {
+        (_, some(rest)) = outcome.stdout.cut_text("{code} ({code}): blocked\n")
+          else panic("{code} isn't shown as blocked")
+
+        report = rest.cut_text("\n\n").0
+        expect report.lines().filter(line => not line.starts_with("    ")).join("\n")
+          == blocked.join("\n")
+        expect blocked.all(heading => report.contains("{heading}\n    "))
+        exit_code = 1
       }
     }
 
     expect files_in("press") == expected.sorted()
     expect outcome.exit_code == exit_code
   })
+}
+
+fn finished_units() -> List<model.World> {
+  UnitName.all.map(unit => model.World.new(drawings_of(unit)))
+}
+
+test "what's staged matches the model, and the rest have blockers" (
+  last_unit: UnitName,
+  saves: FewSaves,
+) with scenarios {
+  var worlds = finished_units()
+  for save in saves {
+    // A drawing that the unit doesn't list would be a stray, and those have their own tests.
+    edit world = worlds[Int(save.unit)]
+    if world.parts().has(save.step.part) { world.apply(save.step) }
+  }
+
+  expect_staged_as_modeled(worlds[..Int(last_unit) + 1])
+}
+
+test "one revision anywhere in a book of several units is staged as the model says" with scenarios {
+  var worlds = finished_units()
+  edit world = worlds[each(0..3)]
+  part = each(model.Part.all)
+  if world.parts().has(part) {
+    language = each(model.Language.all)
+    is_minor = each(false, true)
+    world.apply(model.Step {
+      language,
+      part,
+      from: :am,
+      is_minor,
+      is_wordless: false,
+      mishap: none,
+    })
+  }
+
+  expect_staged_as_modeled(worlds)
 }

@@ -1,7 +1,7 @@
-// A slow, plain version of SPEC.md for a book of one unit. It calls none of the program's code.
+// A slow, plain version of SPEC.md for one unit of a book. It calls none of the program's code.
 
 pub type Language = am | om | ti
-pub type Part = text | answers | leaf
+pub type Part = text | answers | leaf | root
 pub data Name { language: Language, part: Part, number: Int }
 
 pub data Row {
@@ -14,7 +14,7 @@ pub data Row {
   has_note: Bool = true,
 }
 
-pub data World { rows: List<Row> }
+pub data World { drawings: List<Part>, rows: List<Row> }
 
 pub type Mishap = draft | deleted | no_note | skips_a_number | overwrites | lost_source
 
@@ -31,17 +31,18 @@ pub data Step {
 
 pub fn Name.path(self) -> Text { "{@language.name}/{@part.name}.{@number}" }
 
-// Every edition starts out complete, with Tigrinya translated by way of Afaan Oromo.
-pub fn World.new() -> World {
-  var world = World { rows: [] }
-  for part in Part.all {
-    world.apply(plain_step(:am, part, :am))
+pub fn Part.is_drawing(self) -> Bool { self is :leaf | :root }
+
+pub fn World.parts(self) -> List<Part> { [Part.text, Part.answers] + @drawings }
+
+// Every edition starts out complete, with Tigrinya translated by way of Afaan Oromo. It shares the
+// Amharic leaf, and has its own root.
+pub fn World.new(drawings: [Part]) -> World {
+  var world = World { drawings, rows: [] }
+  for part in copy world.parts() {
+    world.apply(Step { ..plain_step(:am, part, :am), is_wordless: part is :leaf })
     world.apply(plain_step(:om, part, :am))
     if part is not :leaf { world.apply(plain_step(:ti, part, :om)) }
-  }
-
-  for edit row in world.rows {
-    if row.name.path() == "am/leaf.1" { row.has_words = false }
   }
 
   world
@@ -77,7 +78,7 @@ pub fn World.apply(edit self, step: Step) {
     source: @source_for(step),
     is_approved: step.mishap != :draft,
     is_minor: step.is_minor,
-    has_words: not (step.part is :leaf and step.is_wordless),
+    has_words: not (step.part.is_drawing() and step.is_wordless),
     has_file: step.mishap != :deleted,
     has_note: step.mishap != :no_note,
   }
@@ -101,7 +102,7 @@ fn World.good_original(self, name: Name, depth: Int = 0) -> Name? {
   if row.source is some(source) { @good_original(source, depth + 1) } else { name }
 }
 
-// Returns the text, the answers and the drawing of an edition, or none if it's blocked.
+// Returns the text, the answers and the drawings of an edition, or none if it's blocked.
 pub fn World.edition(self, language: Language) -> List<Name>? {
   usable = @rows.filter(row => row.has_file and @good_original(row.name) is not none)
   own = usable.map(row => row.name).filter(name => name.language == language)
@@ -113,13 +114,16 @@ pub fn World.edition(self, language: Language) -> List<Name>? {
   }
 
   (text, answers) = try pairs.max_by(pair => (pair.0.number, pair.1.number))
-  leaves = usable.filter(row => {
-    row.name.part is :leaf and (row.name.language == language or not row.has_words)
-  })
+  var names: List<Name> = [text, answers]
+  for part in @drawings {
+    allowed = usable.filter(row => {
+      row.name.part == part and (row.name.language == language or not row.has_words)
+    })
 
-  leaf = try leaves.map(row => row.name).min_by(name => {
-    (name.language != language, Int(name.language), -name.number)
-  })
+    names.push(try allowed.map(row => row.name).min_by(name => {
+      (name.language != language, Int(name.language), -name.number)
+    }))
+  }
 
-  [text, answers, leaf]
+  names
 }
