@@ -31,8 +31,28 @@ pub spec fn is_fit_drawing(history: History, language: Text, name: Text, pick: P
     and (pick.id.series.language == language or not note.has_words)
 }
 
+// The text decides which pair is newer, and the answers only break a tie.
+pub spec fn is_as_new(pair: Pair, other: Pair) -> Bool {
+  if pair.text.id.number == other.text.id.number {
+    pair.answers.id.number >= other.answers.id.number
+  } else {
+    pair.text.id.number > other.text.id.number
+  }
+}
+
+// A language's own drawings come first, and then the others' in alphabetical order. Within one
+// language, the newest does.
+pub spec fn is_as_good(language: Text, drawing: Id, other: Id) -> Bool {
+  if drawing.series.language == other.series.language { return drawing.number >= other.number }
+  drawing.series.language == language
+    or (other.series.language != language and drawing.series.language < other.series.language)
+}
+
 fn pick_if_usable(history: History, id: Id) -> Pick? {
   claim if result is some(pick) { pick.id == id and is_usable(history, pick) }
+  claim every pick: Pick {
+    if pick.id == id and is_usable(history, pick) { result == pick }
+  }
 
   :noted(_, some(file)) = try history.get(id) else return none
   traced = history.trace(id)
@@ -43,6 +63,13 @@ fn pick_if_usable(history: History, id: Id) -> Pick? {
 // Newest first.
 pub fn usable_in(history: History, series: Series) -> List<Pick> {
   claim every pick in result { pick.id.series == series and is_usable(history, pick) }
+  claim every pick: Pick {
+    if pick.id.series == series and is_usable(history, pick) { result.has(pick) }
+  }
+
+  claim every j in 0..result.size {
+    every i in 0..j { result[i].id.number >= result[j].id.number }
+  }
 
   history.ids_in(series).filter_map(id => pick_if_usable(history, id))
 }
@@ -50,6 +77,11 @@ pub fn usable_in(history: History, series: Series) -> List<Pick> {
 // Returns the newest text that has answers from the same source revision, and the newest of those.
 pub fn choose_pair(history: History, language: Text) -> Pair? {
   claim if result is some(pair) { is_fit_pair(history, language, pair) }
+
+  // If any pair is fit, one is chosen, and no fit pair is newer.
+  claim every other: Pair {
+    if is_fit_pair(history, language, other) { result is some(pair) and is_as_new(pair, other) }
+  }
 
   all_answers = usable_in(history, Series { language, part: :answers })
   for text in usable_in(history, Series { language, part: :text }) {
@@ -65,17 +97,63 @@ pub fn choose_pair(history: History, language: Text) -> Pair? {
 pub fn choose_drawing(history: History, language: Text, name: Text) -> Pick? {
   claim if result is some(pick) { is_fit_drawing(history, language, name, pick) }
 
+  // If any drawing is fit, one is chosen, and no fit drawing should have come before it.
+  claim every other: Pick {
+    if is_fit_drawing(history, language, name, other) {
+      result is some(pick) and is_as_good(language, pick.id, other.id)
+    }
+  }
+
   if usable_in(history, Series { language, part: :drawing(name) }).first() is some(own) {
     return own
   }
 
-  for series in history.series_of(:drawing(name)) {
-    for pick in usable_in(history, series) {
-      if history.is_wordless(pick.id) { return pick }
+  choose_shared(history, name)
+}
+
+// Returns the newest usable drawing without words, from the first language that has one.
+fn choose_shared(history: History, name: Text) -> Pick? {
+  claim if result is some(pick) {
+    pick.id.series.part == :drawing(name) and is_shareable(history, pick)
+  }
+
+  claim every other: Pick {
+    if other.id.series.part == :drawing(name) and is_shareable(history, other) {
+      result is some(pick)
+        and pick.id.series.language <= other.id.series.language
+        and (pick.id.series != other.id.series or pick.id.number >= other.id.number)
     }
   }
 
+  all_series = history.series_of(:drawing(name))
+  for at, series in all_series {
+    invariant every other: Pick {
+      if is_shareable(history, other) {
+        every i in 0..at { all_series[i] != other.id.series }
+      }
+    }
+
+    if newest_shareable(history, series) is some(pick) { return pick }
+  }
+
   none
+}
+
+fn newest_shareable(history: History, series: Series) -> Pick? {
+  claim if result is some(pick) { pick.id.series == series and is_shareable(history, pick) }
+  claim every other: Pick {
+    if other.id.series == series and is_shareable(history, other) {
+      result is some(pick) and pick.id.number >= other.id.number
+    }
+  }
+
+  usable_in(history, series).first_where(pick => history.is_wordless(pick.id))
+}
+
+spec fn is_shareable(history: History, pick: Pick) -> Bool {
+  is_usable(history, pick)
+    and history.note_of(pick.id.series, pick.id.number) is some(note)
+    and not note.has_words
 }
 
 // Two editions never teach different things. If their files come from different revisions of one

@@ -29,12 +29,30 @@ pub fn History.get(self, id: Id) -> read Revision? { (try @series.get(id.series)
 
 // Newest first.
 pub fn History.ids_in(self, series: Series) -> List<Id> {
+  claim every id in result { id.series == series }
+  claim every id: Id {
+    if id.series == series and @get(id) is not none { result.has(id) }
+  }
+
+  claim every j in 0..result.size {
+    every i in 0..j { result[i].number >= result[j].number }
+  }
+
   numbered = @series.get(series) else return []
   numbered.keys().sorted().reversed().map(number => Id { series, number })
 }
 
 // In alphabetical order of language.
 pub fn History.series_of(self, part: Part) -> List<Series> {
+  claim every series in result { series.part == part }
+  claim every series, _ in @series {
+    if series.part == part { result.has(series) }
+  }
+
+  claim every j in 0..result.size {
+    every i in 0..j { result[i].language <= result[j].language }
+  }
+
   @series.keys().filter(series => series.part == part).sorted_by(series => series.language)
 }
 
@@ -72,6 +90,18 @@ pub spec fn History.is_sound(self, chain: [Id]) -> Bool {
   chain.size > 0 and every at in 0..chain.size { @is_sound_link(chain[at], chain.get(at + 1)) }
 }
 
+// A chain that came back to a revision would go round for ever, and never reach an original.
+proof fn never_repeats(history: History, chain: [Id], first: Int, second: Int) {
+  require history.is_sound(chain), 0 <= first < second < chain.size
+  claim chain[first] != chain[second]
+  decreases chain.size - second
+
+  prove history.is_sound_link(chain[first], chain.get(first + 1))
+  prove history.is_sound_link(chain[second], chain.get(second + 1))
+
+  if second + 1 < chain.size { never_repeats(history, chain, first + 1, second + 1) }
+}
+
 // Returns the first revision after `id` that isn't known to be minor. That may be one that's
 // missing, if there's a later one.
 fn History.next_substantive(self, id: Id) -> Number? {
@@ -91,11 +121,31 @@ pub fn History.trace(self, start: Id) -> Trace {
   claim result.chain.first() == start
   claim result.flaws.is_empty() == @is_sound(result.chain)
 
+  // It finds the sound chain from `start` whenever there is one.
+  claim every sound: List<Id> {
+    if @is_sound(sound) and sound[0] == start { result.chain == sound }
+  }
+
+  prove every sound: List<Id> {
+    every j in 0..sound.size {
+      every i in 0..j {
+        if @is_sound(sound) { sound[i] != sound[j] }
+      }
+    }
+  } by {
+    never_repeats(self, sound, i, j)
+  }
+
   var chain = List<Id>(), flaws = List<Flaw>(), at = start
   loop {
     invariant (chain.first() else at) == start
     invariant flaws.is_empty()
       == every i in 0..chain.size { @is_sound_link(chain[i], chain.get(i + 1) else at) }
+    invariant every sound: List<Id> {
+      if @is_sound(sound) and sound[0] == start {
+        chain.size < sound.size and chain == sound[..chain.size] and at == sound[chain.size]
+      }
+    }
 
     chain.push(at)
     note = match @get(at) {
