@@ -27,8 +27,55 @@ pub spec fn is_complete(material: Material, language: Text, chapter: Chapter) ->
     }
 }
 
+// No other files that could have been used should have come before the chapter's.
+pub spec fn is_best(material: Material, language: Text, chapter: Chapter) -> Bool {
+  (every other: Pair {
+    if choosing.is_fit_pair(material.history, language, other) {
+      choosing.is_as_new(chapter.pair, other)
+    }
+  })
+    and every at, name in material.unit.drawings {
+      every other: Pick {
+        if choosing.is_fit_drawing(material.history, language, name, other) {
+          at < chapter.drawings.size
+            and choosing.is_as_good(language, chapter.drawings[at].id, other.id)
+        }
+      }
+    }
+}
+
+// The unit has files that would complete it, whichever of them is chosen.
+pub spec fn can_be_completed(material: Material, language: Text) -> Bool {
+  material.strays.is_empty()
+    and (any pair: Pair { choosing.is_fit_pair(material.history, language, pair) })
+    and every name in material.unit.drawings {
+      any pick: Pick {
+        choosing.is_fit_drawing(material.history, language, name, pick)
+      }
+    }
+}
+
+pub spec fn Book.is_ready_in(self, language: Language) -> Bool {
+  every material in @materials { can_be_completed(material, language.code) }
+}
+
+pub spec fn Book.has_edition(self, edition: Edition) -> Bool {
+  edition.chapters.size == @materials.size and every at, material in @materials {
+    is_complete(material, edition.language.code, edition.chapters[at])
+      and is_best(material, edition.language.code, edition.chapters[at])
+  }
+}
+
+// `complete` has an edition for just those languages that can have one, in book.txt's order.
+pub spec fn Book.yields(self, complete: [Edition]) -> Bool {
+  complete.map(edition => edition.language) == @languages.filter(language => @is_ready_in(language))
+    and every edition in complete { @has_edition(edition) }
+}
+
 pub fn make_chapter(material: Material, language: Text) -> Chapter? {
   claim if result is some(chapter) { is_complete(material, language, chapter) }
+  claim if result is some(chapter) { is_best(material, language, chapter) }
+  claim (result is not none) == can_be_completed(material, language)
 
   if not material.strays.is_empty() { return none }
   pair = try choosing.choose_pair(material.history, language)
@@ -42,13 +89,8 @@ pub fn make_chapter(material: Material, language: Text) -> Chapter? {
 
 // Returns none if any unit is blocked.
 pub fn assemble(book: Book, language: Language) -> Edition? {
-  claim if result is some(edition) {
-    edition.language == language
-      and edition.chapters.size == book.materials.size
-      and every at, material in book.materials {
-        is_complete(material, language.code, edition.chapters[at])
-      }
-  }
+  claim if result is some(edition) { edition.language == language and book.has_edition(edition) }
+  claim (result is not none) == book.is_ready_in(language)
 
   var chapters = List<Chapter>()
   for material in book.materials { chapters.push(try make_chapter(material, language.code)) }
@@ -56,5 +98,7 @@ pub fn assemble(book: Book, language: Language) -> Edition? {
 }
 
 pub fn assemble_complete(book: Book) -> List<Edition> {
+  claim book.yields(result)
+
   book.languages.filter_map(language => assemble(book, language))
 }

@@ -29,6 +29,25 @@ fn run(options: Options) -> Bool {
   claim never uses files except [files.read, staging.stage]
   claim if options.out is none { staging.stage never called }
 
+  // What's previewed and what's staged are the complete editions of the book that was read.
+  claim before preview.describe(shown, previewed) {
+    last reading.survey returned found and identical(found, shown) and found.book.yields(previewed)
+  }
+
+  claim before staging.stage(_, staged, _) {
+    last reading.survey returned found and found.book.yields(staged)
+  }
+
+  // A run that ends well has staged them if it was asked to, and says whether any is missing.
+  claim if succeeds {
+    last reading.survey returned found
+      and result == found.book.languages.all(language => found.book.is_ready_in(language))
+      and if options.out is not none
+          and found.book.languages.any(language => found.book.is_ready_in(language)) {
+            staging.stage returned _
+          }
+  }
+
   folder = io.Folder.open_to_read(options.book.path())
   if options.out is some(out) and io.is_within(out.path(), options.book.path()) {
     fail OutIsInBook {}
