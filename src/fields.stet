@@ -15,11 +15,54 @@ pub fn Field.mistake(self, message: Str) -> Mistake { Mistake { line: @line, mes
 // Windows editors put this at the start of a file.
 const byte_order_mark = "\u{feff}"
 
+// The line is `key: value`, give or take spaces, and isn't a comment.
+spec fn line_says(line: Str, key: Str, value: Str) -> Bool {
+  not unicode.trim(line).starts_with("#")
+    and unicode.trim(line).cut(':') is (left, some(right))
+    and unicode.trim(left) == key
+    and unicode.trim(right) == value
+}
+
+pub spec fn says(contents: [u8], key: Str, value: Str) -> Bool {
+  contents.utf8() is some(text)
+    and any line in text.trim_prefix(byte_order_mark).lines() { line_says(line, key, value) }
+}
+
+// A line gives this value for the key, and no line gives another.
+pub spec fn says_only(contents: [u8], key: Str, value: Str) -> Bool {
+  every given: Text { says(contents, key, given) == (given == value) }
+}
+
+pub spec fn has(fields: [Field], key: Str, value: Str) -> Bool {
+  any field in fields { field.key == key and field.value == value }
+}
+
 // Skips blank lines, and comments, which are lines that begin with #.
 pub fn parse(contents: [u8]) -> List<Field> {
+  claim if succeeds {
+    every field in result { says(contents, field.key, field.value) }
+  }
+
+  claim if succeeds {
+    every key: Text {
+      every value: Text {
+        if says(contents, key, value) { has(result, key, value) }
+      }
+    }
+  }
+
   text = contents.utf8() else fail Mistake { message: "it isn't saved as UTF-8" }
   var fields = List<Field>()
-  for index, whole_line in text.trim_prefix(byte_order_mark).lines() {
+  lines = text.trim_prefix(byte_order_mark).lines()
+  for index, whole_line in lines {
+    invariant every key: Text {
+      every value: Text {
+        every done in 0..index {
+          if line_says(lines[done], key, value) { has(fields, key, value) }
+        }
+      }
+    }
+
     line = unicode.trim(whole_line)
     if line.is_empty() or line.starts_with("#") { continue }
     (key, some(value)) = line.cut(':')

@@ -35,3 +35,44 @@ test "answers come from answers or text, and the rest from the same part in anot
   expect complaint("am/text.2", "source: am/text.1")
     == "line 1: source has to be what it was made from, and not another revision of itself"
 }
+
+type Key = source | approved | change | words
+type Value = original | yes | no | minor | substantive
+type Style = plain | spaced | windows | comment
+data Line { key: Key, value: Value, style: Style }
+
+fn Line.text(self) -> Text {
+  match @style {
+    :plain => "{@key.name}:{@value.name}\n"
+    :spaced => "\t{@key.name} :\u{a0}{@value.name}  \n\n"
+    :windows => "{@key.name}: {@value.name}\r\n"
+    :comment => " # {@key.name}: {@value.name}\n"
+  }
+}
+
+table fits(key: Key, value: Value) -> Bool {
+  :source             | :original              => true
+  :approved or :words | :yes or :no            => true
+  :change             | :minor or :substantive => true
+  _                   | _                      => false
+}
+
+// The claims on `parse` would hold even if it refused every note.
+test "one more line is accepted if it's a comment, or has a new key and a value that fits" {
+  style = each(Style.all)
+  extra = Line { key: each(Key.all), value: each(Value.all), style }
+  var lines: List<Line> = [
+    Line { key: :source, value: :original, style: :plain },
+    Line { key: :approved, value: :no, style: :windows },
+  ]
+
+  lines.insert(each(0..3), extra)
+  is_good = style is :comment or (extra.key is :change | :words and fits(extra.key, extra.value))
+  text = lines.map(line => line.text()).join("")
+  expect (complaint("am/leaf.1", text) == "accepted") == is_good
+  if is_good {
+    said = if style is :comment { none } else { some(extra.value) }
+    expect parse(id("am/leaf.1"), text)
+      == Note { source: none, is_approved: false, is_minor: said == :minor, has_words: said != :no }
+  }
+}
