@@ -15,8 +15,9 @@ pub fn Field.mistake(self, message: Str) -> Mistake { Mistake { line: @line, mes
 // Windows editors put this at the start of a file.
 const byte_order_mark = "\u{feff}"
 
-// The line is `key: value`, give or take spaces, and isn't a comment.
-spec fn line_says(line: Str, key: Str, value: Str) -> Bool {
+// The line is `key: value`, give or take spaces, and isn't a comment. Only claims use this, but
+// a spec function's text may be too long for `unicode.trim`.
+fn line_says(line: Str, key: Str, value: Str) -> Bool {
   not unicode.trim(line).starts_with("#")
     and unicode.trim(line).cut(':') is (left, some(right))
     and unicode.trim(left) == key

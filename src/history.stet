@@ -22,6 +22,9 @@ pub type Reason =
 pub data Trace { chain: List<Id>, flaws: List<Flaw> }
 
 pub fn History.put(edit self, id: Id, take revision: Revision) {
+  claim @get(id) == old revision
+  claim every other: Id { other == id or @get(other) == (old self).get(other) }
+
   @series.get_or_insert(id.series, Map()).put(id.number, revision)
 }
 

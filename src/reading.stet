@@ -21,8 +21,28 @@ fn revision_at(unit: Unit, path: Str) -> Id? {
   id
 }
 
+spec fn is_named_for(path: Str, id: Id) -> Bool {
+  revisions.parse_name(path) is some((named, _)) and named == id
+}
+
+// If the revision has a note, it was read from a note that's named for it, and its file is named
+// for it too.
+spec fn was_read_as(id: Id, revision: Revision) -> Bool {
+  if revision is :noted(note, file) {
+    (if file is some(path) { is_named_for(path, id) and not path.ends_with(notes.suffix) })
+      and any io.Folder.read(_, path, _) returned contents {
+        is_named_for(path, id)
+          and path.ends_with(notes.suffix)
+          and notes.is_read_from(note, contents)
+      }
+  }
+}
+
 // `entries` are all those that are named for this revision.
 fn read_revision(folder: io.Folder, id: Id, entries: [io.Entry]) -> Revision {
+  proved require every entry in entries { is_named_for(entry.name, id) }
+  claim if succeeds { was_read_as(id, result) }
+
   if entries.first_where(entry => entry.stat.kind is not :file) is some(odd) {
     return :unclear("has something that isn't a plain file ({odd.name})")
   }
@@ -46,15 +66,63 @@ fn read_revision(folder: io.Folder, id: Id, entries: [io.Entry]) -> Revision {
   :noted(note, files.first())
 }
 
+// Lists what's in the unit's folder and in its languages' folders, apart from those folders.
+fn list_unit(folder: io.Folder) -> List<io.Entry> {
+  folder.walk(enter: below => not is_hidden(below) and not below.has('/')).filter(entry => {
+    is_language_folder = entry.stat.kind is :folder and not entry.name.has('/')
+    not is_hidden(entry.name) and not is_language_folder
+  })
+}
+
+// The revision that a path in the unit's folder is named for, if book.txt lists its part.
+spec fn listed_revision(unit: Unit, path: Str) -> Id? {
+  (id, _) = try revisions.parse_name(path)
+  match id.series.part {
+    :text | :answers => id
+    :drawing(name) => if unit.drawings.has(name) { id } else { none }
+  }
+}
+
+// The path's revision is in the history, and a note that has no such revision is a stray.
+spec fn is_accounted_for(material: Material, path: Str) -> Bool {
+  match listed_revision(material.unit, path) {
+    some(id) => material.history.get(id) is not none
+    none => not path.ends_with(notes.suffix) or not material.strays.is_empty()
+  }
+}
+
 fn read_material(book: io.Folder, unit: Unit, edit ignored: List<Text>) -> Material {
+  claim if succeeds {
+    every id: Id {
+      if result.history.get(id) is some(revision) { was_read_as(id, revision) }
+    }
+  }
+
+  // Nothing that's found in the folder is overlooked, if it could make something stale.
+  claim if succeeds {
+    result.unit == unit and every list_unit(_) returned found {
+      every entry in found { is_accounted_for(result, entry.name) }
+    }
+  }
+
   var material = Material { unit, history: History {} }
   if book.stat(unit.name)?.kind is not some(:folder) { return material }
 
   folder = book.subfolder(unit.name)
   var by_revision = Map<Id, List<io.Entry>>()
-  for entry in folder.walk(enter: below => not is_hidden(below) and not below.has('/')) {
-    is_language_folder = entry.stat.kind is :folder and not entry.name.has('/')
-    if is_hidden(entry.name) or is_language_folder { continue }
+  listing = list_unit(folder)
+  for at, entry in listing {
+    invariant every i in 0..at {
+      match listed_revision(unit, listing[i].name) {
+        some(id) => by_revision.has(id)
+        none => not is_note(listing[i]) or not material.strays.is_empty()
+      }
+    }
+
+    invariant every id, entries in by_revision {
+      every found in entries { is_named_for(found.name, id) }
+    }
+
     if revision_at(unit, entry.name) is some(id) {
       by_revision.get_or_insert(id, []).push(entry)
     } else if is_note(entry) {
@@ -64,7 +132,18 @@ fn read_material(book: io.Folder, unit: Unit, edit ignored: List<Text>) -> Mater
     }
   }
 
-  for id, entries in by_revision { material.history.put(id, read_revision(folder, id, entries)) }
+  for id, entries in by_revision {
+    invariant every done, _ in by_revision {
+      _rest.has(done) or material.history.get(done) is not none
+    }
+
+    invariant every done: Id {
+      if material.history.get(done) is some(revision) { was_read_as(done, revision) }
+    }
+
+    material.history.put(id, read_revision(folder, id, entries))
+  }
+
   material
 }
 
