@@ -55,6 +55,11 @@ pub spec fn can_be_completed(material: Material, language: Text) -> Bool {
     }
 }
 
+pub spec fn Book.is_well_named(self) -> Bool {
+  outline.are_named_apart(@languages)
+    and every material in @materials { material.unit.is_well_named() }
+}
+
 pub spec fn Book.is_ready_in(self, language: Language) -> Bool {
   every material in @materials { can_be_completed(material, language.code) }
 }

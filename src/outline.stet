@@ -10,8 +10,34 @@ pub data Outline { languages: List<Language>, units: List<Unit> }
 pub const file_name = "book.txt"
 
 // Names become parts of paths, in which a dot or a slash would mean something else.
+pub spec fn is_plain(name: [u8]) -> Bool {
+  name.size > 0 and not name.has('.') and not name.has('/')
+}
+
+// Each edition can have a folder to itself.
+pub spec fn are_named_apart(languages: [Language]) -> Bool {
+  every j, language in languages {
+    is_plain(language.code) and every i in 0..j { languages[i].code != language.code }
+  }
+}
+
+// The unit can have a folder, and each of its parts a name to itself there.
+pub spec fn Unit.is_well_named(self) -> Bool {
+  is_plain(@name) and every j, name in @drawings {
+    is_plain(name)
+      and name != "text"
+      and name != "answers"
+      and every i in 0..j { @drawings[i] != name }
+  }
+}
+
 pub fn is_name(text: Str) -> Bool {
+  claim if result { is_plain(text) }
+
+  // Dots and slashes are ruled out by name, so that the claim doesn't rest on Unicode's tables.
   not text.is_empty()
+    and not text.has('.')
+    and not text.has('/')
     and text.char_list().all(c => unicode.is_letter(c) or unicode.is_digit(c) or c is '-' | '_')
 }
 
@@ -48,8 +74,15 @@ fn Outline.add_drawing(edit self, field: Field) {
 }
 
 pub fn parse(contents: [u8]) -> Outline {
+  claim if succeeds {
+    are_named_apart(result.languages) and every unit in result.units { unit.is_well_named() }
+  }
+
   var outline = Outline { languages: [], units: [] }
   for field in fields.parse(contents) {
+    invariant are_named_apart(outline.languages)
+    invariant every unit in outline.units { unit.is_well_named() }
+
     match field.key {
       "edition" => outline.add_language(field)
       "unit" => outline.add_unit(field)

@@ -149,6 +149,17 @@ fn read_material(book: io.Folder, unit: Unit, edit ignored: List<Text>) -> Mater
 
 // Fails if book.txt has a mistake, or the disk does. Any other mistake only blocks what it touches.
 pub fn survey(folder: io.Folder) -> Survey {
+  // The book has the editions and the units that were read from book.txt, in the same order.
+  claim if succeeds {
+    any outline.parse(_) returned listed {
+      result.book.languages == listed.languages
+        and result.book.materials.size == listed.units.size
+        and every at, unit in listed.units { result.book.materials[at].unit == unit }
+    }
+  }
+
+  claim if succeeds { result.book.is_well_named() }
+
   contents = outline.parse(folder.read(outline.file_name))
   var ignored = List<Text>(), materials = List<Material>(), unlisted = List<Text>()
   for entry in folder.list() {
@@ -160,7 +171,9 @@ pub fn survey(folder: io.Folder) -> Survey {
   }
 
   codes = contents.languages.map(language => language.code)
-  for unit in contents.units {
+  for at, unit in contents.units {
+    invariant materials.size == at and every i in 0..at { materials[i].unit == contents.units[i] }
+
     var material = read_material(folder, unit, edit ignored)
     material.strays.append(strays.misfiled(material.history, codes))
     for name in unlisted {

@@ -29,11 +29,18 @@ fn part_named(name: Str) -> Part {
   }
 }
 
+// Added to a name, it leaves that name whole, and leads to no other folder.
+pub spec fn is_ending(extension: [u8]) -> Bool {
+  (extension.size == 0 or extension[0] == '.') and not extension.has('/')
+}
+
 // Reads LANGUAGE/PART.NUMBER, with or without an extension. Returns the extension with its dot.
 pub fn parse_name(name: Str) -> (Id, Text)? {
+  claim if result is some((_, extension)) { is_ending(extension) }
+
   (language, some(file)) = name.cut('/') else return none
   (part, some(rest)) = file.cut('.') else return none
-  if not outline.is_name(language) or not outline.is_name(part) { return none }
+  if not outline.is_name(language) or not outline.is_name(part) or rest.has('/') { return none }
   digits = rest.cut('.').0
   extension = rest[digits.size..]
 
