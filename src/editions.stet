@@ -15,7 +15,13 @@ pub data Chapter { unit: Text, pair: Pair, drawings: List<Pick> }
 // Only `assemble` makes one, so an edition with something missing can't be staged.
 pub type Edition { pub readonly language: Language, pub readonly chapters: List<Chapter> }
 
-pub fn Chapter.picks(self) -> List<Pick> { [@pair.text, @pair.answers] + @drawings }
+pub spec fn Chapter.files(self) -> [Pick] { [@pair.text, @pair.answers] + @drawings }
+
+pub fn Chapter.picks(self) -> List<Pick> {
+  claim result == @files()
+
+  [@pair.text, @pair.answers] + @drawings
+}
 
 pub spec fn is_complete(material: Material, language: Text, chapter: Chapter) -> Bool {
   chapter.unit == material.unit.name
