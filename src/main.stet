@@ -5,6 +5,7 @@ import io
 import system
 import ./editions
 import ./fields { Mistake }
+import ./layout
 import ./outline
 import ./preview
 import ./reading
@@ -60,6 +61,7 @@ fn run(options: Options) -> Bool {
     if complete.is_empty() {
       print("Nothing was staged.\n")
     } else {
+      proof layout.names_carry_over(survey.book, complete)
       staging.stage(folder, complete, out.path())
       print("Staged: {complete.map(edition => edition.language.code).join(", ")}\n")
     }

@@ -2,6 +2,7 @@
 import file_trees
 import io
 import system
+import ./choosing { Pick }
 import ./editions { Edition }
 import ./layout
 
@@ -14,16 +15,74 @@ const new_folder = system.TreeOptions {
   allow_empty_target: true,
 }
 
-// `out` appears with all of the editions in it, or not at all.
-pub fn stage(book: io.Folder, complete: [Edition], out: Path) {
-  file_trees.save_tree_with(out, new_folder, tree => {
-    for edition in complete {
-      for index in 0..edition.chapters.size {
-        for placement in layout.place_chapter(edition, index) {
-          source = book.open(placement.from)
-          tree.add_file("{edition.language.code}/{placement.to}", add => source.read_with(add))
-        }
+// Copying `from` to `to` puts this file of the edition's chapter where it belongs.
+spec fn stages(edition: Edition, index: Int, pick: Pick, from: Str, to: Str) -> Bool {
+  layout.belongs_at(edition, index, pick, to)
+    and from == "{edition.chapters[index].unit}/{pick.file}"
+}
+
+spec fn was_copied(edition: Edition, index: Int, pick: Pick) -> Bool {
+  any copy_file(_, _, from, to) returned _ { stages(edition, index, pick, from, to) }
+}
+
+spec fn was_chapter_copied(edition: Edition, index: Int) -> Bool {
+  every pick in edition.chapters[index].files() { was_copied(edition, index, pick) }
+}
+
+spec fn was_edition_copied(edition: Edition) -> Bool {
+  every index in 0..edition.chapters.size { was_chapter_copied(edition, index) }
+}
+
+fn copy_file(book: io.Folder, edit tree: file_trees.TreeWriter, from: Str, to: Str) {
+  source = book.open(from)
+  tree.add_file(to, add => source.read_with(add))
+}
+
+fn copy_editions(book: io.Folder, edit tree: file_trees.TreeWriter, complete: [Edition]) {
+  proved require layout.are_well_named(complete)
+  claim if succeeds {
+    every edition in complete { was_edition_copied(edition) }
+  }
+
+  for at, edition in complete {
+    invariant every done in 0..at { was_edition_copied(complete[done]) }
+
+    for index in 0..edition.chapters.size {
+      invariant every done in 0..at { was_edition_copied(complete[done]) }
+      invariant every done in 0..index { was_chapter_copied(edition, done) }
+
+      placements = layout.place_chapter(edition, index)
+      for position, placement in placements {
+        invariant every done in 0..at { was_edition_copied(complete[done]) }
+        invariant every done in 0..index { was_chapter_copied(edition, done) }
+        invariant every done in 0..position { was_copied(edition, index, placements[done].pick) }
+
+        proof cut_join(edition.language.code, '/', placement.to)
+        copy_file(book, edit tree, placement.from, "{edition.language.code}/{placement.to}")
       }
     }
-  })
+  }
+}
+
+// `out` appears with all of the editions in it, or not at all.
+pub fn stage(book: io.Folder, complete: [Edition], out: Path) {
+  proved require layout.are_well_named(complete)
+
+  // Only the editions' own files are copied, each to its own place.
+  claim before copy_file(_, _, from, to) {
+    any edition in complete {
+      any index, chapter in edition.chapters {
+        any pick in chapter.files() { stages(edition, index, pick, from, to) }
+      }
+    }
+  }
+
+  claim never uses file_trees.TreeWriter.add_file except [copy_file]
+
+  // None is left out.
+  claim if succeeds {
+    every edition in complete { was_edition_copied(edition) }
+  }
+
+  file_trees.save_tree_with(out, new_folder, tree => copy_editions(book, edit tree, complete))
 }
