@@ -24,6 +24,10 @@ type OutIsInBook {}
 const exit_blocked: u8 = 1
 const exit_failed: u8 = 2
 
+// Files are only written by staging, and only from `run`, whose claims say when.
+claim never uses files except [files.read, staging.stage]
+claim never uses staging.stage except [run]
+
 // Returns whether every edition is complete.
 fn run(options: Options) -> Bool {
   // A preview changes nothing.

@@ -68,6 +68,17 @@ fn copy_editions(book: io.Folder, edit tree: file_trees.TreeWriter, complete: [E
 pub fn stage(book: io.Folder, complete: [Edition], out: Path) {
   proved require layout.are_well_named(complete)
 
+  // All that it writes is one new folder, which may not replace anything.
+  claim never uses files except [
+    files.read,
+    file_trees.save_tree_with,
+    file_trees.TreeWriter.add_file,
+  ]
+  claim file_trees.save_tree_with.calls.size <= 1
+  claim before file_trees.save_tree_with(to, options, _) {
+    to == out and not options.replace_target
+  }
+
   // Only the editions' own files are copied, each to its own place.
   claim before copy_file(_, _, from, to) {
     any edition in complete {
