@@ -147,6 +147,33 @@ fn read_material(book: io.Folder, unit: Unit, edit ignored: List<Text>) -> Mater
   material
 }
 
+// `codes` are the editions', and `unlisted` has the folders beside book.txt that aren't units.
+fn add_misfiled(edit material: Material, codes: [Text], unlisted: [Text]) {
+  claim identical(material, Material { ..old material, strays: material.strays })
+  claim if material.strays.is_empty() {
+    (old material).strays.is_empty() and strays.has_no_lookalike(material.history, codes)
+  }
+
+  material.strays.append(strays.misfiled(material.history, codes))
+  for name in unlisted {
+    if strays.looks_like(name, material.unit.name) {
+      material.strays.push(:lookalike("{name}/", material.unit.name))
+    }
+  }
+}
+
+// It has the history that was read for its unit, and has a stray if one was found there, or if a
+// revision's folder has the wrong capitals.
+spec fn was_surveyed(material: Material, codes: [Text]) -> Bool {
+  any read_material(_, unit, _) returned found {
+    unit == material.unit
+      and identical(material.history, found.history)
+      and if material.strays.is_empty() {
+        found.strays.is_empty() and strays.has_no_lookalike(material.history, codes)
+      }
+  }
+}
+
 // Fails if book.txt has a mistake, or the disk does. Any other mistake only blocks what it touches.
 pub fn survey(folder: io.Folder) -> Survey {
   // The book has the editions and the units that were read from book.txt, in the same order.
@@ -159,6 +186,11 @@ pub fn survey(folder: io.Folder) -> Survey {
   }
 
   claim if succeeds { result.book.is_well_named() }
+  claim if succeeds {
+    every material in result.book.materials {
+      was_surveyed(material, result.book.languages.map(language => language.code))
+    }
+  }
 
   contents = outline.parse(folder.read(outline.file_name))
   var ignored = List<Text>(), materials = List<Material>(), unlisted = List<Text>()
@@ -173,15 +205,10 @@ pub fn survey(folder: io.Folder) -> Survey {
   codes = contents.languages.map(language => language.code)
   for at, unit in contents.units {
     invariant materials.size == at and every i in 0..at { materials[i].unit == contents.units[i] }
+    invariant every done in materials { was_surveyed(done, codes) }
 
     var material = read_material(folder, unit, edit ignored)
-    material.strays.append(strays.misfiled(material.history, codes))
-    for name in unlisted {
-      if strays.looks_like(name, unit.name) {
-        material.strays.push(:lookalike("{name}/", unit.name))
-      }
-    }
-
+    add_misfiled(edit material, codes, unlisted)
     materials.push(material)
   }
 

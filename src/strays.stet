@@ -14,18 +14,20 @@ pub fn looks_like(name: Str, other: Str) -> Bool {
   name != other and unicode.name_key(name) == unicode.name_key(other)
 }
 
+// A revision's folder is an edition's, or else it looks like no edition and no other folder.
+pub spec fn has_no_lookalike(history: History, editions: [Text]) -> Bool {
+  every id: Id {
+    if history.get(id) is not none and not editions.has(id.series.language) {
+      not editions.any(code => looks_like(id.series.language, code))
+        and not history.series.keys().any(other => looks_like(id.series.language, other.language))
+    }
+  }
+}
+
 // Any folder may hold sources, so one that isn't an edition's is only a stray if it seems to be
 // another's under the wrong name. `editions` has the codes that book.txt lists.
 pub fn misfiled(history: History, editions: [Text]) -> List<Stray> {
-  // An empty result means that no such folder is named like an edition, or like another folder.
-  claim if result.is_empty() {
-    every id: Id {
-      if history.get(id) is not none and not editions.has(id.series.language) {
-        not editions.any(code => looks_like(id.series.language, code))
-          and not history.series.keys().any(other => looks_like(id.series.language, other.language))
-      }
-    }
-  }
+  claim if result.is_empty() { has_no_lookalike(history, editions) }
 
   all_series = history.series.keys()
   all_series
