@@ -34,8 +34,22 @@ pub spec fn is_ending(extension: [u8]) -> Bool {
   (extension.size == 0 or extension[0] == '.') and not extension.has('/')
 }
 
+// The name is LANGUAGE/PART.NUMBER for this revision, letter for letter, before any extension.
+spec fn spells(name: [u8], id: Id) -> Bool {
+  name.cut('/') is (language, some(file))
+    and file.cut('.') is (part, some(rest))
+    and language == id.series.language
+    and parsed_int(rest.cut('.').0) == id.number
+    and match id.series.part {
+      :text => part == "text"
+      :answers => part == "answers"
+      :drawing(drawing) => part == drawing and part != "text" and part != "answers"
+    }
+}
+
 // Reads LANGUAGE/PART.NUMBER, with or without an extension. Returns the extension with its dot.
 pub fn parse_name(name: Str) -> (Id, Text)? {
+  claim if result is some((id, _)) { spells(name, id) }
   claim if result is some((_, extension)) { is_ending(extension) }
 
   (language, some(file)) = name.cut('/') else return none

@@ -26,3 +26,11 @@ test "other names aren't revisions" {
     )
   ) is none
 }
+
+// The claims would let `parse_name` refuse every name.
+test "any revision's name reads back" (number: Number) {
+  part = each(Part.text, Part.answers, Part.drawing("ቅጠል"), Part.drawing("Text"))
+  id = Id { series: Series { language: each("am", "Am", "ti-ER_2"), part }, number }
+  extension: Text = each("", ".note", ".mp3", ".svg.gz")
+  expect parse_name(id.label() + extension) == (id, extension)
+}
