@@ -36,7 +36,8 @@ otherwise.
   language's folder are listed as ignored. Hidden files, and files beside book.txt, are skipped silently.
 - A revision also blocks its unit in every edition if its folder isn't an edition's, and differs only in
   case from an edition's code or from another of the unit's folders, as `Am` does from `am`. So does a
-  folder beside book.txt that isn't listed, and differs only in case from the unit's name.
+  folder beside book.txt that isn't listed, and differs only in case from the unit's name. Typing
+  an accented letter another way counts as such a difference.
 - A part that begins after revision 1, in a folder that isn't an edition's, blocks its unit too, if
   another folder has a lower revision of that part that wasn't made from it. So `amh/text.2` is caught
   beside `am/text.1`. If it's where it belongs, add a note for its revision 1.

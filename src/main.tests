@@ -103,6 +103,22 @@ test "a revision in a misspelled language's folder blocks its unit" with scenari
   )
 }
 
+test "a revision whose own name is wrong blocks its unit" with scenarios {
+  name = each("am/Text.2", "am/text2", "am/text.1.1", "am /text.2", "text.2")
+  expect_stray(
+    "plants/{name}",
+    "{name}.note isn't the note of a revision of anything that book.txt lists",
+  )
+}
+
+test "a misspelled option exits with 2, and stages nothing" with scenarios {
+  with_book(() => {
+    outcome = run_command("book --otu press")
+    expect outcome.exit_code == 2 and outcome.stdout == "" and outcome.stderr.contains("--otu")
+    expect files_in("press").is_empty()
+  })
+}
+
 test "a book that's missing or has a wrong book.txt exits with 2" with scenarios {
   with_book(() => {
     expect run_command("nothing")

@@ -14,6 +14,11 @@ test "a folder that differs from an edition's only in case is a stray, with or w
   expect strays_with(["Ti/text.1 am/text.1"]) == [:lookalike("Ti/text.1", "ti")]
 }
 
+test "an accented letter looks alike however it was typed, but not like the bare letter" {
+  expect looks_like("caf\u{e9}", each("cafe\u{301}", "CAF\u{c9}"))
+  expect not looks_like("caf\u{e9}", each("caf\u{e9}", "cafe"))
+}
+
 test "two folders of sources that look alike are both strays" {
   expect strays_with(["en/text.1 original", "En/text.2 original"])
     == [:lookalike("en/text.1", "En"), :lookalike("En/text.2", "en")]
