@@ -99,8 +99,9 @@ proof fn never_repeats(history: History, chain: [Id], first: Int, second: Int) {
   claim chain[first] != chain[second]
   decreases chain.size - second
 
+  // One revision has one source, so a repeat here would mean another one step further on.
   prove history.is_sound_link(chain[first], chain.get(first + 1))
-  prove history.is_sound_link(chain[second], chain.get(second + 1))
+    and history.is_sound_link(chain[second], chain.get(second + 1))
 
   if second + 1 < chain.size { never_repeats(history, chain, first + 1, second + 1) }
 }

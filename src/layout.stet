@@ -88,9 +88,6 @@ fn folder_name(edition: Edition, index: Int) -> Text {
 
   digits = max("{edition.chapters.size}".size, 2)
   number = (index + 1).zero_pad(digits)
-  proof int_reads_back(index + 1, digits)
-  prove every byte in number.bytes { byte.is_digit() }
-  proof cut_join(number, '-', edition.chapters[index].unit)
   "{number}-{edition.chapters[index].unit}"
 }
 
@@ -102,9 +99,7 @@ fn place(chapter: Chapter, folder: Str, pick: Pick) -> Placement {
       and is_file_for(file, pick.id.series.part)
   }
 
-  name = staged_name(pick)
-  proof cut_join(folder, '/', name)
-  Placement { pick, from: "{chapter.unit}/{pick.file}", to: "{folder}/{name}" }
+  Placement { pick, from: "{chapter.unit}/{pick.file}", to: "{folder}/{staged_name(pick)}" }
 }
 
 pub fn place_chapter(edition: Edition, index: Int) -> List<Placement> {

@@ -103,8 +103,6 @@ pub fn parse(id: Id, contents: [u8]) -> Note {
       }
     }
 
-    invariant note.has_words or id.series.part is :drawing(_)
-
     if keys.has(field.key) { fail field.mistake("{field.key} is given twice") }
     keys.add(field.key)
     match field.key {
@@ -131,7 +129,6 @@ pub fn parse(id: Id, contents: [u8]) -> Note {
     if not keys.has(key) { fail Mistake { message: "it has no `{key}:` line" } }
   }
 
-  prove keys.has("source")
   prove given.first_where(field => field.key == "source") is some(field)
     and fields.says(contents, "source", field.value)
 

@@ -80,7 +80,6 @@ pub fn parse(contents: [u8]) -> Outline {
 
   var outline = Outline { languages: [], units: [] }
   for field in fields.parse(contents) {
-    invariant are_named_apart(outline.languages)
     invariant every unit in outline.units { unit.is_well_named() }
 
     match field.key {

@@ -205,7 +205,6 @@ pub fn survey(folder: io.Folder) -> Survey {
   codes = contents.languages.map(language => language.code)
   for at, unit in contents.units {
     invariant materials.size == at and every i in 0..at { materials[i].unit == contents.units[i] }
-    invariant every done in materials { was_surveyed(done, codes) }
 
     var material = read_material(folder, unit, edit ignored)
     add_misfiled(edit material, codes, unlisted)

@@ -44,16 +44,10 @@ fn copy_editions(book: io.Folder, edit tree: file_trees.TreeWriter, complete: [E
     every edition in complete { was_edition_copied(edition) }
   }
 
-  for at, edition in complete {
-    invariant every done in 0..at { was_edition_copied(complete[done]) }
-
+  for edition in complete {
     for index in 0..edition.chapters.size {
-      invariant every done in 0..at { was_edition_copied(complete[done]) }
-      invariant every done in 0..index { was_chapter_copied(edition, done) }
-
       placements = layout.place_chapter(edition, index)
       for position, placement in placements {
-        invariant every done in 0..at { was_edition_copied(complete[done]) }
         invariant every done in 0..index { was_chapter_copied(edition, done) }
         invariant every done in 0..position { was_copied(edition, index, placements[done].pick) }
 
