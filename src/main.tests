@@ -76,6 +76,35 @@ test "the preview shows blockers, what was passed over and what was ignored" wit
   })
 }
 
+test "what was passed over in a later unit is shown under that unit" with scenarios {
+  with_book(() => {
+    write_file("book/book.txt", "edition: am\nunit: plants\ndrawing: leaf\nunit: water\n")
+    for (name, note) in [
+      ("text.1", "source: original\napproved: yes"),
+      ("text.2", "source: original\napproved: no\nchange: minor"),
+      ("answers.1", "source: am/text.1\napproved: yes"),
+    ] {
+      write_file("book/water/am/{name}.md", "")
+      write_file("book/water/am/{name}.note", note)
+    }
+
+    expect run_command("book") == CommandResult {
+      stdout: """
+        am (am): complete
+          01-plants/text.md <- am/text.1
+          01-plants/answers.md <- am/answers.1 <- am/text.1
+          01-plants/leaf.svg <- am/leaf.1
+          02-water/text.md <- am/text.1
+          02-water/answers.md <- am/answers.1 <- am/text.1
+            passed over, unapproved: am/text.2 isn't approved
+
+        Complete editions: 1 of 1
+
+        """,
+    }
+  })
+}
+
 // Saves an approved substantive revision of the original text at `path`, and expects that to block
 // both editions for this one reason.
 fn expect_stray(path: Str, reason: Str) {

@@ -61,6 +61,7 @@ test "a note that fits nothing is a stray, other such files are listed, and hidd
     "plants/am/text 2.md",
     "plants/am/old/text.2.note",
     "plants/am/._text.1.note",
+    "plants/am/.DS_Store",
     "plants/.drafts/text.2.note",
     "soil/am/text.1.note",
     ".git/config",
