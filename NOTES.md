@@ -12,6 +12,11 @@ otherwise.
   Both chains have to end at the very same revision of the original text.
 - **May a drawing without words stand in for a labeled one that's stale?** Yes, since the spec lets it
   be shared. This is the less cautious reading, so the preview says what was passed over, and why.
+- **Should every folder that book.txt doesn't list block the book?** No, since sources, new languages
+  and unfinished units need folders. This is the less cautious reading: only the wrong names under
+  "Other rules" block a unit. A revision saved as `plant/am/text.2` or `plants/am/new/text.2` just has
+  its folder listed as ignored, and a `plants/amh` that begins at revision 1 passes, unmentioned, for
+  another language. To catch them all, book.txt would have to list every folder.
 
 ## Rules that must always hold
 1. Nothing is staged unless it's approved, along with everything that it was made from.
