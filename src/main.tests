@@ -206,6 +206,17 @@ test "nothing of a blocked edition is copied" with scenarios {
   })
 }
 
+test "a note's backup isn't staged in place of a text that has no file" with scenarios {
+  with_book(() => {
+    for name in ["text.2.note", "text.2.note.bak"] {
+      write_file("book/plants/om/{name}", "source: am/text.1\napproved: yes\nchange: minor")
+    }
+
+    expect run_command("book --out press").exit_code == 1
+    expect files_in("press") == staged_amharic
+  })
+}
+
 test "staging refuses a folder that's in use, or inside the book" with scenarios {
   with_book(() => {
     write_file("press/cover.txt", "mine")
