@@ -46,6 +46,31 @@ test "an approval isn't guessed to be for one of two files" {
   expect revision("am/text.1") == :unclear("has more than one file (am/text.01.odt, am/text.1.md)")
 }
 
+// Each way that an editor, a backup or a memory stick may change a note's ending.
+fn altered_note_ending() -> Text {
+  each("", ".md") + each(".NOTE", ".Note", ".note.txt", ".note.bak", ".NOTE.TXT", ".note.old.gz")
+}
+
+test "a note with an altered ending is neither a revision's file, nor trusted as its note" {
+  if each(false, true) { io.remove("book/plants/am/text.1.md") }
+  if each(false, true) { io.remove("book/plants/am/text.1.note") }
+  io.save("book/plants/am/text.1{altered_note_ending()}", "source: original\napproved: yes")
+  expect revision("am/text.1") is some(:unclear(_))
+}
+
+test "a note with an altered ending is still a stray if it fits nothing" {
+  path = "am/{each("TEXT.2", "text2", "root.1")}{altered_note_ending()}"
+  Fs.files["book/plants/{path}"] = []
+  expect surveyed().book.materials[0].strays == [:note(path)]
+}
+
+test "a file isn't a note just because that word is in its path" {
+  io.rename("book/plants/am/text.1.md", "book/plants/am/text.1.notebook")
+  Fs.files["book/plants/{each("note", "am/note.md", "am/footnote.md", "my.note.files/a.md")}"] = []
+  expect revision("am/text.1") == :noted(approved, "am/text.1.notebook")
+  expect surveyed().book.materials[0].strays.is_empty()
+}
+
 test "a link isn't followed" {
   io.remove("book/plants/am/text.1.md")
   file_details.make_symlink("../../book.txt", "book/plants/am/text.1.md")
