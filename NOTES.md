@@ -36,6 +36,8 @@ otherwise.
 - A revision number that's skipped counts as a substantive revision of those before it.
 - A revision with two files, two notes, no note, a mistake in its note, or a link in place of a file is
   unclear. It blocks only what depends on it, or on the revisions before it.
+- A name such as `text.1.note.bak` or `text.1.NOTE` counts as a note, and never as the revision's file.
+  But it isn't read, so its revision is unclear.
 - A note that fits no part in book.txt blocks its unit in every edition, since it could be a
   substantive revision under the wrong name. Other files that don't fit, links, and folders within a
   language's folder are listed as ignored. Hidden files, and files beside book.txt, are skipped silently.

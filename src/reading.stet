@@ -12,7 +12,13 @@ pub data Survey { book: Book, ignored: List<Text> }
 
 fn is_hidden(path: Str) -> Bool { path.starts_with(".") or path.contains("/.") }
 
-fn is_note(entry: io.Entry) -> Bool { entry.name.ends_with(notes.suffix) }
+// This counts a note whose ending was altered, as in text.1.note.bak or TEXT.1.NOTE.
+fn is_note(entry: io.Entry) -> Bool {
+  if entry.name.ends_with(notes.suffix) { return true }
+
+  file = (entry.name.cut_last('/').1 else entry.name).lower_ascii()
+  file.ends_with(notes.suffix) or file.contains("{notes.suffix}.")
+}
 
 // Returns the revision that this path in the unit's folder belongs to.
 fn revision_at(unit: Unit, path: Str) -> Id? {
@@ -58,6 +64,10 @@ fn read_revision(folder: io.Folder, id: Id, entries: [io.Entry]) -> Revision {
   }
 
   note_file = note_files.first() else return :unclear("has no note")
+  if not note_file.ends_with(notes.suffix) {
+    return :unclear("has a note whose name doesn't end in {notes.suffix} ({note_file})")
+  }
+
   contents = folder.read(note_file)
   note = notes.parse(id, contents) catch mistake {
     return :unclear("has a mistake in its note ({mistake.describe()})")
