@@ -140,6 +140,13 @@ test "a revision whose own name is wrong blocks its unit" with scenarios {
   )
 }
 
+test "a revision that's saved a folder too deep blocks its unit" with scenarios {
+  expect_stray(
+    "plants/am/new/text.2",
+    "am/new/text.2.note isn't the note of a revision of anything that book.txt lists",
+  )
+}
+
 test "a misspelled option exits with 2, and stages nothing" with scenarios {
   with_book(() => {
     outcome = run_command("book --otu press")
