@@ -99,6 +99,18 @@ test "a note that fits nothing is a stray, other such files are listed, and hidd
   expect surveyed().ignored == ["soil", "plants/am/old", "plants/am/text 2.md"]
 }
 
+test "a note anywhere in a unit's folder is either a revision or a stray" {
+  var path = ""
+  for _ in 0..each(0..5) { path.add(each("am/", "new/", "text.3.pages/")) }
+  path.add("text.2.note")
+  Fs.files["book/plants/{path}"] = []
+  if path.count("/") == 1 and not path.contains("pages") {
+    expect revision(path) is not none
+  } else {
+    expect surveyed().book.materials[0].strays.has(:note(path))
+  }
+}
+
 test "a note that the disk won't give up is a failure, and not a blocker" {
   Fs.denied = ["book/plants/am/text.1.note"]
   expect surveyed() fails io.Error { reason: :denied, .. }
