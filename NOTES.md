@@ -14,8 +14,8 @@ otherwise.
   be shared. This is the less cautious reading, so the preview says what was passed over, and why.
 - **Should every folder that book.txt doesn't list block the book?** No, since sources, new languages
   and unfinished units need folders. This is the less cautious reading: only the wrong names under
-  "Other rules" block a unit. A revision saved as `plant/am/text.2` or `plants/am/new/text.2` just has
-  its folder listed as ignored, and a `plants/amh` that begins at revision 1 passes, unmentioned, for
+  "Other rules" block a unit. A revision saved as `plant/am/text.2` just has its folder listed as
+  ignored, and a `plants/amh` that begins at revision 1 passes, unmentioned, for
   another language. To catch them all, book.txt would have to list every folder.
 
 ## Rules that must always hold
@@ -39,8 +39,10 @@ otherwise.
 - A name such as `text.1.note.bak` or `text.1.NOTE` counts as a note, and never as the revision's file.
   But it isn't read, so its revision is unclear.
 - A note that fits no part in book.txt blocks its unit in every edition, since it could be a
-  substantive revision under the wrong name. Other files that don't fit, links, and folders within a
-  language's folder are listed as ignored. Hidden files, and files beside book.txt, are skipped silently.
+  substantive revision under the wrong name. So does a note in a folder within a language's, so a folder
+  such as `am/old` can keep old files, but not their notes.
+- Other files that don't fit, links, and folders within a language's folder are listed as ignored. Hidden
+  files, and files beside book.txt, are skipped silently.
 - A revision also blocks its unit in every edition if its folder isn't an edition's, and differs only in
   case from an edition's code or from another of the unit's folders, as `Am` does from `am`. So does a
   folder beside book.txt that isn't listed, and differs only in case from the unit's name. Typing

@@ -76,11 +76,15 @@ fn read_revision(folder: io.Folder, id: Id, entries: [io.Entry]) -> Revision {
   :noted(note, files.first())
 }
 
-// Lists what's in the unit's folder and in its languages' folders, apart from those folders.
+// Lists what's in the unit's folder and in its languages' folders, apart from those folders. A
+// deeper folder stands for all that's in it, except for its notes.
 fn list_unit(folder: io.Folder) -> List<io.Entry> {
-  folder.walk(enter: below => not is_hidden(below) and not below.has('/')).filter(entry => {
-    is_language_folder = entry.stat.kind is :folder and not entry.name.has('/')
-    not is_hidden(entry.name) and not is_language_folder
+  folder.walk(enter: below => not is_hidden(below)).filter(entry => {
+    not is_hidden(entry.name) and match entry.name.count("/") {
+      0 => entry.stat.kind is not :folder
+      1 => true
+      else => is_note(entry)
+    }
   })
 }
 

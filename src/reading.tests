@@ -95,7 +95,8 @@ test "a note that fits nothing is a stray, other such files are listed, and hidd
     Fs.files["book/{path}"] = []
   }
 
-  expect surveyed().book.materials[0].strays == [:note("am/txet.2.note"), :note("text.2.note")]
+  expect surveyed().book.materials[0].strays
+    == [:note("am/old/text.2.note"), :note("am/txet.2.note"), :note("text.2.note")]
   expect surveyed().ignored == ["soil", "plants/am/old", "plants/am/text 2.md"]
 }
 
