@@ -147,6 +147,17 @@ test "a revision that's saved a folder too deep blocks its unit" with scenarios 
   )
 }
 
+test "a translation with no note doesn't block others whose source joined the book late"
+    with scenarios {
+  with_book(() => {
+    add_revision("en/text.7.md", "original")
+    add_revision("am/text.1.md", "en/text.7")
+    write_file("book/plants/ti/text.1.md", "")
+    outcome = run_command("book --out press")
+    expect outcome.exit_code == 0 and outcome.stdout.ends_with("Staged: am, om\n")
+  })
+}
+
 test "a misspelled option exits with 2, and stages nothing" with scenarios {
   with_book(() => {
     outcome = run_command("book --otu press")
