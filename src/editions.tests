@@ -40,19 +40,9 @@ test "one blocked unit blocks the edition" {
 }
 
 fn material_of(world: model.World) -> Material {
-  lines = world.rows.map(row => {
-    var line = "{row.name.path()} {row.source.map(source => source.path()) else "original"}"
-    if not row.is_approved { line += " draft" }
-    if row.is_minor { line += " minor" }
-    if not row.has_words { line += " wordless" }
-    if not row.has_file { line += " deleted" }
-    if not row.has_note { line += " unclear" }
-    line
-  })
-
   Material {
     unit: Unit { name: "plants", drawings: world.drawings.map(part => part.name) },
-    history: history_of(lines.map(line => line[..])),
+    history: helpers.history_of_rows(world.rows),
   }
 }
 

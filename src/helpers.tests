@@ -1,4 +1,5 @@
 import ./history { History }
+import ./model
 import ./notes { Note }
 import ./revisions { Id }
 
@@ -27,4 +28,18 @@ pub fn history_of(lines: [Str]) -> History {
   }
 
   made
+}
+
+pub fn history_of_rows(rows: [model.Row]) -> History {
+  lines = rows.map(row => {
+    var line = "{row.name.path()} {row.source.map(source => source.path()) else "original"}"
+    if not row.is_approved { line += " draft" }
+    if row.is_minor { line += " minor" }
+    if not row.has_words { line += " wordless" }
+    if not row.has_file { line += " deleted" }
+    if not row.has_note { line += " unclear" }
+    line
+  })
+
+  history_of(lines.map(line => line[..]))
 }

@@ -92,7 +92,7 @@ fn World.noted(self, name: Name) -> Row? {
 }
 
 // Returns the original, if everything from `name` back to it is approved and hasn't been revised.
-fn World.good_original(self, name: Name, depth: Int = 0) -> Name? {
+pub fn World.good_original(self, name: Name, depth: Int = 0) -> Name? {
   row = try @noted(name)
   if depth > @rows.size or not row.is_approved { return none }
   for number in name.number + 1..=@newest(name.language, name.part) {

@@ -1,4 +1,6 @@
-import ./helpers { history_of, id }
+import ./helpers { history_of, history_of_rows, id }
+import ./model
+import ./notes { Note }
 
 // `changes` add to a unit that's translated from Amharic.
 fn strays_with(changes: [Str]) -> List<Stray> {
@@ -48,4 +50,55 @@ test "a misfiled revision is still a stray once it has been revised or translate
 test "a source may join the book at any revision, and so may an edition" {
   expect strays_with(["en/text.7 original", "am/text.1 en/text.{each(6, 7)}"]).is_empty()
   expect strays_with([each("art/leaf.3 original wordless", "ti/text.2 am/text.1")]).is_empty()
+}
+
+test "a revision that would fill a gap is a stray, even if the one before the gap is unclear" {
+  expect strays_with(["am/text.1 original unclear", "amh/text.2 original", "am/text.3 original"])
+    == [:sequel(id("amh/text.2"), id("am/text.1"))]
+}
+
+fn world_after(steps: [model.Step]) -> model.World {
+  var world = model.World.new([:root, :leaf])
+  for step in steps { world.apply(step) }
+  world
+}
+
+test "no mishap in the editions makes a stray of the late source that they all come from" (
+  steps: List<model.Step>,
+) {
+  rows = world_after(steps).rows
+  late = 1 + (rows.map(row => row.name.number).max() else panic("a world has rows"))
+  var made = history_of_rows(rows)
+  for row in rows.filter(row => row.source is none) {
+    source = id("en/{row.name.part.name}.{late}")
+    made.put(source, :noted(Note { source: none, is_approved: true }, none))
+    if made.get(id(row.name.path())) is some(:noted(note, file)) {
+      made.put(id(row.name.path()), :noted(Note { ..note, source }, file))
+    }
+  }
+
+  expect misfiled(made, ["am", "om", "ti"]) == []
+}
+
+test "misfiling a later revision gives a stray, or else lets nothing stale be used" (
+  steps: List<model.Step>,
+  choice: Size,
+) {
+  world = world_after(steps)
+  later = world.rows.filter(row => {
+    world.rows.any(other => other.name == model.Name { ..row.name, number: row.name.number - 1 })
+  })
+
+  if later.is_empty() { return }
+  moved = later[choice % later.size].name
+  wrong = id("amh/{moved.part.name}.{moved.number}")
+  filed = history_of_rows(world.rows)
+  var made = history_of_rows(world.rows.filter(row => row.name != moved))
+  made.put(wrong, filed.get(id(moved.path())) else panic("it's one of the rows"))
+  wrongly_usable = world.rows.filter(row => {
+    found_at = if row.name == moved { wrong } else { id(row.name.path()) }
+    made.trace(found_at).flaws.is_empty() and world.good_original(row.name) is none
+  })
+
+  expect wrongly_usable.is_empty() or not misfiled(made, ["am", "om", "ti"]).is_empty()
 }
