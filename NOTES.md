@@ -49,7 +49,8 @@ otherwise.
   an accented letter another way counts as such a difference.
 - A part that begins after revision 1, in a folder that isn't an edition's, blocks its unit too, if
   another folder has a lower revision of that part that wasn't made from it. So `amh/text.2` is caught
-  beside `am/text.1`. If it's where it belongs, add a note for its revision 1.
+  beside `am/text.1`. If it's where it belongs, add a note for its revision 1. A lower revision whose
+  sources can't be traced only counts if its folder has also reached that part's first number.
 - A name has only letters (in any script), digits, `-` and `_`, and upper and lower case differ.
 - A file that the disk won't let the command read ends the run, and nothing is staged.
 - If no edition is complete, the `--out` folder isn't made.

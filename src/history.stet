@@ -59,6 +59,10 @@ pub fn History.series_of(self, part: Part) -> List<Series> {
   @series.keys().filter(series => series.part == part).sorted_by(series => series.language)
 }
 
+pub fn History.is_original(self, id: Id) -> Bool {
+  @get(id) is some(:noted(note, _)) and note.source is none
+}
+
 pub fn History.is_wordless(self, id: Id) -> Bool {
   @get(id) is some(:noted(note, _)) and not note.has_words
 }

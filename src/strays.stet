@@ -46,17 +46,27 @@ fn why_misfiled(history: History, editions: [Text], series: Series) -> Stray? {
     return :lookalike(first.label(), other.language)
   }
 
-  :sequel(first, try could_follow(history, first))
+  :sequel(first, try nearest_to_follow(history, first))
 }
 
 // `first` is the first revision of its part in its folder. Returns the nearest one that it could be
-// meant to follow in another folder. Whatever was made from its own folder doesn't count, so a
-// source may join the book at any revision.
-fn could_follow(history: History, first: Id) -> Id? {
+// meant to follow in another folder.
+fn nearest_to_follow(history: History, first: Id) -> Id? {
   history.series_of(first.series.part)
     .flat_map(series => history.ids_in(series))
-    .filter(id => {
-      id.number < first.number and not history.trace(id).chain.any(at => at.series == first.series)
-    })
+    .filter(id => could_follow(history, first, id))
     .max_by(id => id.number)
+}
+
+fn could_follow(history: History, first: Id, other: Id) -> Bool {
+  if other.number >= first.number { return false }
+
+  // What was made from its own folder doesn't count, so a source may join the book at any revision.
+  chain = history.trace(other).chain
+  if chain.any(at => at.series == first.series) { return false }
+  if history.is_original(chain[chain.size - 1]) { return true }
+
+  // The chain is broken, so `other` may have come from that folder too, and can't be used anyway.
+  // But if `first` does belong after it, a later revision there could have made `first` stale.
+  history.ids_in(other.series).any(id => id.number >= first.number)
 }
