@@ -158,6 +158,14 @@ test "a translation with no note doesn't block others whose source joined the bo
   })
 }
 
+test "a revision in a copy of a language's folder is named in the preview" with scenarios {
+  with_book(() => {
+    add_revision("am-new/text.1.md", "original")
+    add_revision("am-new/text.2.md", "original")
+    expect run_command("book").stdout.contains("am-new/text.2")
+  })
+}
+
 test "a misspelled option exits with 2, and stages nothing" with scenarios {
   with_book(() => {
     outcome = run_command("book --otu press")
