@@ -166,6 +166,25 @@ test "a revision in a copy of a language's folder is named in the preview" with 
   })
 }
 
+test "wherever a revision is saved, the preview shows a change" with scenarios {
+  folder = each("", "plants/", "plant/") + each("", "amh/", "am/new/")
+  (part, words) = each(("text", "yes"), ("leaf", "no"))
+  (first, last) = each((1, 1), (1, 2), (2, 2))
+  ending = each("md", "note")
+  with_book(() => {
+    earlier = run_command("book").stdout
+    for number in first..=last {
+      write_file(
+        "book/{folder}{part}.{number}.{ending}",
+        "source: original\napproved: yes\nwords: {words}",
+      )
+    }
+
+    outcome = run_command("book")
+    expect outcome.stderr == "" and outcome.stdout != earlier
+  })
+}
+
 test "a misspelled option exits with 2, and stages nothing" with scenarios {
   with_book(() => {
     outcome = run_command("book --otu press")
