@@ -15,8 +15,8 @@ otherwise.
 - **Should every folder that book.txt doesn't list block the book?** No, since sources, new languages
   and unfinished units need folders. This is the less cautious reading: only the wrong names under
   "Other rules" block a unit. A revision saved as `plant/am/text.2` just has its folder listed as
-  ignored, and a `plants/amh` that begins at revision 1 passes, unmentioned, for
-  another language. To catch them all, book.txt would have to list every folder.
+  ignored, and a `plants/amh` that begins at revision 1 is just listed as
+  not used. To catch them all, book.txt would have to list every folder.
 
 ## Rules that must always hold
 1. Nothing is staged unless it's approved, along with everything that it was made from.
@@ -41,8 +41,10 @@ otherwise.
 - A note that fits no part in book.txt blocks its unit in every edition, since it could be a
   substantive revision under the wrong name. So does a note in a folder within a language's, so a folder
   such as `am/old` can keep old files, but not their notes.
-- Other files that don't fit, links, and folders within a language's folder are listed as ignored. Hidden
-  files, and files beside book.txt, are skipped silently.
+- Other files that don't fit, links, and folders within a language's folder are listed as ignored. Only
+  hidden files and folders are skipped silently.
+- A part in a folder that isn't an edition's is listed as not used, by its newest revision, unless one of
+  an edition's revisions comes from it, or an edition shares it or a drawing that was made from it.
 - A revision also blocks its unit in every edition if its folder isn't an edition's, and differs only in
   case from an edition's code or from another of the unit's folders, as `Am` does from `am`. So does a
   folder beside book.txt that isn't listed, and differs only in case from the unit's name. Typing

@@ -1,8 +1,8 @@
-// Says why a unit is blocked, and why a newer revision was passed over. It decides nothing.
+// Says why a unit is blocked, and what was passed over or isn't used. It decides nothing.
 import ./choosing
 import ./editions { Chapter, Material }
 import ./history { Flaw, History }
-import ./outline
+import ./outline { Language }
 import ./revisions { Id, Series }
 import ./strays { Stray }
 
@@ -138,4 +138,30 @@ pub fn passed_over(history: History, language: Text, chapter: Chapter) -> List<T
   }
 
   reasons
+}
+
+// Returns the newest revision of each part that no edition has, comes from or shares. Its folder
+// may be a new language's, or a wrong name for another.
+pub fn unused(material: Material, languages: [Language]) -> List<Id> {
+  var starts = List<Id>()
+  for language in languages {
+    for series, _ in material.history.series {
+      if series.language == language.code { starts.append(material.history.ids_in(series)) }
+    }
+
+    for name in material.unit.drawings {
+      if choosing.choose_drawing(material.history, language.code, name) is some(pick) {
+        starts.push(pick.id)
+      }
+    }
+  }
+
+  var used = Set<Series>()
+  for start in starts {
+    used.extend(material.history.trace(start).chain.map(id => id.series))
+  }
+
+  material.history.series.keys()
+    .filter(series => not used.has(series))
+    .map(series => material.history.ids_in(series)[0])
 }

@@ -77,3 +77,18 @@ test "what a complete unit passed over is explained" {
   expect remarks(["am/leaf.2 original minor"])
     == "labeled: am/leaf.2 has words, so it can't be shared"
 }
+
+fn unused_with(changes: [Str]) -> Text {
+  languages = ["am", "om", "ti"].map(code => Language { code, name: code })
+  unused(plants(changes), languages).map(id => id.label()).join(" ")
+}
+
+test "another folder's part is unused unless an edition comes from it or shares it" {
+  expect unused_with(["fr/text.1 original", "en/text.1 fr/text.1", "am/text.1 en/text.1"]) == ""
+  expect unused_with(["en/text.1 original", "en/answers.1 en/text.1", "am/text.1 en/text.1"])
+    == "en/answers.1"
+  expect unused_with(["so/text.1 am/text.1", "so/text.2 am/text.1"]) == "so/text.2"
+  expect unused_with(["art/leaf.1 original wordless"]) == "art/leaf.1"
+  expect unused_with(["am/leaf.1 original", "en/leaf.1 original", "art/leaf.1 en/leaf.1 wordless"])
+    == ""
+}

@@ -98,6 +98,9 @@ test "what was passed over in a later unit is shown under that unit" with scenar
           02-water/answers.md <- am/answers.1 <- am/text.1
             passed over, unapproved: am/text.2 isn't approved
 
+        Not used by any edition, so check that they're in the right folder:
+          plants: om/answers.1, om/text.1
+
         Complete editions: 1 of 1
 
         """,
@@ -162,7 +165,12 @@ test "a revision in a copy of a language's folder is named in the preview" with 
   with_book(() => {
     add_revision("am-new/text.1.md", "original")
     add_revision("am-new/text.2.md", "original")
-    expect run_command("book").stdout.contains("am-new/text.2")
+    outcome = run_command("book")
+    expect outcome.exit_code == 0
+    expect outcome.stdout.ends_with(
+      "\n\nNot used by any edition, so check that they're in the right folder:\n"
+        + "  plants: am-new/text.2\n\nComplete editions: 2 of 2\n"
+    )
   })
 }
 

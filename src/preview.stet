@@ -40,6 +40,13 @@ fn describe_blocked(book: Book, language: Language) -> List<Text> {
   lines
 }
 
+fn describe_unused(book: Book) -> List<Text> {
+  book.materials.filter_map(material => {
+    labels = explaining.unused(material, book.languages).map(id => id.label())
+    if labels.is_empty() { none } else { some("  {material.unit.name}: {labels.join(", ")}") }
+  })
+}
+
 // `complete` has the editions that could be assembled from the survey's book.
 pub fn describe(survey: Survey, complete: [Edition]) -> Text {
   book = survey.book
@@ -50,6 +57,13 @@ pub fn describe(survey: Survey, complete: [Edition]) -> Text {
       none => describe_blocked(book, language)
     })
 
+    lines.push("")
+  }
+
+  unused = describe_unused(book)
+  if not unused.is_empty() {
+    lines.push("Not used by any edition, so check that they're in the right folder:")
+    lines.append(unused)
     lines.push("")
   }
 

@@ -209,7 +209,7 @@ pub fn survey(folder: io.Folder) -> Survey {
   contents = outline.parse(folder.read(outline.file_name))
   var ignored = List<Text>(), materials = List<Material>(), unlisted = List<Text>()
   for entry in folder.list() {
-    if is_hidden(entry.name) or entry.stat.kind is :file { continue }
+    if is_hidden(entry.name) or entry.name == outline.file_name { continue }
     is_unit = entry.stat.kind is :folder and contents.units.any(unit => unit.name == entry.name)
     if is_unit { continue }
     ignored.push(entry.name)

@@ -97,7 +97,7 @@ test "a note that fits nothing is a stray, other such files are listed, and hidd
 
   expect surveyed().book.materials[0].strays
     == [:note("am/old/text.2.note"), :note("am/txet.2.note"), :note("text.2.note")]
-  expect surveyed().ignored == ["soil", "plants/am/old", "plants/am/text 2.md"]
+  expect surveyed().ignored == ["minutes.txt", "soil", "plants/am/old", "plants/am/text 2.md"]
 }
 
 test "a note anywhere in a unit's folder is either a revision or a stray" {
