@@ -10,13 +10,20 @@ otherwise.
 - **Do the sources of an approved translation need approval too?** Yes, all along the chain.
 - **Is a minor revision a different "source revision" when a unit is paired with its answers?** Yes.
   Both chains have to end at the very same revision of the original text.
-- **May a drawing without words stand in for a labeled one that's stale?** Yes, since the spec lets it
-  be shared. This is the less cautious reading, so the preview says what was passed over, and why.
-- **Should every folder that book.txt doesn't list block the book?** No, since sources, new languages
-  and unfinished units need folders. This is the less cautious reading: only the wrong names under
-  "Other rules" block a unit. A revision saved as `plant/am/text.2` just has its folder listed as
-  ignored, and a `plants/amh` that begins at revision 1 is just listed as
-  not used. To catch them all, book.txt would have to list every folder.
+- **May a drawing without words stand in for a labeled one that's stale, or was never made?** Yes, since
+  the spec lets it be shared. This is the less cautious reading: one edition can have a bare diagram
+  where another has labels. The preview marks it as shared, and says why a stale one was passed over.
+  The alternative is to share a drawing only while no language has a labeled version of it.
+- **May a text or a drawing have originals in two languages?** Yes, since the notes are trusted. This is
+  the less cautious reading: a translation whose note wrongly says `source: original` never falls
+  behind, even if a later minor revision names its real source. The alternative is to block a unit
+  whose editions go back to different originals, which would forbid a drawing made for one region.
+- **Should every folder or file that book.txt doesn't list block the book?** No, since sources, new
+  languages and unfinished units need folders. This is the less cautious reading: only the wrong names
+  under "Other rules" block a unit. A revision saved as `plant/am/text.2`, beside book.txt, or as
+  `am/Text.2.md` with no note is just listed as ignored. A `plants/amh` that begins at revision 1 is just
+  listed as not used. And a rightly placed source that begins after revision 1 can be taken for a
+  stray. To tell them all apart, book.txt would have to list every folder.
 
 ## Rules that must always hold
 1. Nothing is staged unless it's approved, along with everything that it was made from.
@@ -56,3 +63,6 @@ otherwise.
 - A name has only letters (in any script), digits, `-` and `_`, and upper and lower case differ.
 - A file that the disk won't let the command read ends the run, and nothing is staged.
 - If no edition is complete, the `--out` folder isn't made.
+- An empty `--out` folder has to be given by its own name, and not as `.` or by a link.
+- A run that's killed may leave a folder `.partial-tree-of-NAME` beside `--out`. The next run that stages
+  there removes it.

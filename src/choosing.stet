@@ -156,8 +156,8 @@ spec fn is_shareable(history: History, pick: Pick) -> Bool {
     and not note.has_words
 }
 
-// Two editions never teach different things. If their files come from different revisions of one
-// original, then all the revisions between those were minor.
+// If two editions' files come from different revisions of one original, then all the revisions
+// between those were minor. This says nothing of editions whose notes lead to different originals.
 pub proof fn editions_agree(history: History, first: Pick, second: Pick, between: Int) {
   require is_usable(history, first), is_usable(history, second)
   require first.original.series == second.original.series
