@@ -5,7 +5,13 @@ import ./fields { Field, Mistake }
 // `code` names the language's folders, and `name` is for people.
 pub data Language { code: Text, name: Text }
 pub data Unit { name: Text, drawings: List<Text> = [] }
-pub data Outline { languages: List<Language>, units: List<Unit> }
+
+pub data Outline {
+  languages: List<Language>,
+  units: List<Unit>,
+  folders: List<Text> = [],  // any unit may have these, besides the editions'
+  skipped: List<Text> = [],  // these may stand beside book.txt, and aren't read
+}
 
 pub const file_name = "book.txt"
 
@@ -49,19 +55,32 @@ fn checked_name(field: Field, name: Str) -> Text {
   name
 }
 
+pub fn Outline.has_edition(self, code: Str) -> Bool {
+  @languages.any(language => language.code == code)
+}
+
+pub fn Outline.has_unit(self, name: Str) -> Bool { @units.any(unit => unit.name == name) }
+
+fn edition_and_folder(field: Field, name: Str) -> Mistake {
+  field.mistake("{name} can't be listed as both an edition and a folder")
+}
+
+fn unit_and_skipped(field: Field, name: Str) -> Mistake {
+  field.mistake("{name} can't be both a unit and skipped")
+}
+
 fn Outline.add_language(edit self, field: Field) {
   (first_word, rest) = field.value.cut(' ')
   code = checked_name(field, first_word)
-  if @languages.any(language => language.code == code) {
-    fail field.mistake("the edition {code} is listed twice")
-  }
-
+  if @has_edition(code) { fail field.mistake("the edition {code} is listed twice") }
+  if @folders.has(code) { fail edition_and_folder(field, code) }
   @languages.push(Language { code, name: unicode.trim(rest else first_word) })
 }
 
 fn Outline.add_unit(edit self, field: Field) {
   name = checked_name(field, field.value)
-  if @units.any(unit => unit.name == name) { fail field.mistake("the unit {name} is listed twice") }
+  if @has_unit(name) { fail field.mistake("the unit {name} is listed twice") }
+  if @skipped.has(name) { fail unit_and_skipped(field, name) }
   @units.push(Unit { name })
 }
 
@@ -71,6 +90,20 @@ fn Outline.add_drawing(edit self, field: Field) {
   edit unit = @units.last() else fail field.mistake("a drawing has to come after its unit")
   if unit.drawings.has(name) { fail field.mistake("the drawing {name} is listed twice") }
   unit.drawings.push(name)
+}
+
+fn Outline.add_folder(edit self, field: Field) {
+  name = checked_name(field, field.value)
+  if @folders.has(name) { fail field.mistake("the folder {name} is listed twice") }
+  if @has_edition(name) { fail edition_and_folder(field, name) }
+  @folders.push(name)
+}
+
+fn Outline.add_skipped(edit self, field: Field) {
+  name = checked_name(field, field.value)
+  if @skipped.has(name) { fail field.mistake("the folder {name} is skipped twice") }
+  if @has_unit(name) { fail unit_and_skipped(field, name) }
+  @skipped.push(name)
 }
 
 pub fn parse(contents: [u8]) -> Outline {
@@ -86,7 +119,13 @@ pub fn parse(contents: [u8]) -> Outline {
       "edition" => outline.add_language(field)
       "unit" => outline.add_unit(field)
       "drawing" => outline.add_drawing(field)
-      else => fail field.mistake("expected edition, unit or drawing, but found \"{field.key}\"")
+      "folder" => outline.add_folder(field)
+      "skip" => outline.add_skipped(field)
+      else => {
+        fail field.mistake(
+          "expected edition, unit, drawing, folder or skip, but found \"{field.key}\""
+        )
+      }
     }
   }
 
