@@ -26,6 +26,19 @@ fn with_book(scene: fn()) {
   })
 }
 
+// Runs a test's commands on a book with a text and answers in Amharic and Tigrinya. `more` has the
+// last lines of book.txt.
+fn with_tigrinya(more: Str, scene: fn()) {
+  scenarios.run(main, autostart: false, () => {
+    write_file("book/book.txt", "edition: am Amharic\nedition: ti Tigrinya\nunit: plants\n{more}")
+    add_revision("am/text.1.md", "original")
+    add_revision("am/answers.1.md", "am/text.1")
+    add_revision("ti/text.1.md", "am/text.1")
+    add_revision("ti/answers.1.md", "am/answers.1")
+    scene()
+  })
+}
+
 test "the preview shows where each file of a complete edition comes from" with scenarios {
   with_book(() => {
     expect run_command("book") == CommandResult {
@@ -133,6 +146,55 @@ test "a revision in a misspelled language's folder blocks its unit" with scenari
     "amh/text.2 has no revision before it, so it may be meant to follow one "
       + "in another folder, such as am/text.1",
   )
+}
+
+// Expects the book to be refused for just these reasons, with nothing previewed or staged.
+fn expect_refused(reasons: [Text]) {
+  expect run_command(each("book", "book --out press")) == CommandResult {
+    exit_code: 2,
+    stderr: reasons.map(reason => "editions: {reason}\n").join(""),
+  }
+
+  expect files_in("press").is_empty()
+}
+
+fn unlisted(path: Str) -> Text { "{path} is a folder that book.txt doesn't list" }
+
+test "a revision in a misspelled folder gets the book refused" with scenarios {
+  (path, folder) = each(("plnts/am/text.2", "plnts"), ("plants/amh/text.1", "plants/amh"))
+  with_tigrinya("", () => {
+    write_file("book/{path}.md", path)
+    write_file("book/{path}.note", "source: original\napproved: yes\n")
+    expect_refused([unlisted(folder)])
+  })
+}
+
+test "a listed source may begin at any revision, and a skipped folder isn't read" with scenarios {
+  with_tigrinya("folder: en\nskip: drafts\n", () => {
+    add_revision("en/text.3.md", "original")
+    add_revision("am/text.2.md", "en/text.3")
+    add_revision("am/answers.1.md", "am/text.2")
+    add_revision("ti/text.1.md", "am/text.2")
+    write_file("book/drafts/am/text.1.md", "drafts/am/text.1")
+    write_file("book/drafts/am/text.1.note", "source: original\napproved: yes\n")
+    expect run_command("book") == CommandResult {
+      stdout: """
+        Amharic (am): complete
+          01-plants/text.md <- am/text.2 <- en/text.3
+          01-plants/answers.md <- am/answers.1 <- am/text.2 <- en/text.3
+
+        Tigrinya (ti): complete
+          01-plants/text.md <- ti/text.1 <- am/text.2 <- en/text.3
+          01-plants/answers.md <- ti/answers.1 <- am/answers.1 <- am/text.2 <- en/text.3
+
+        Ignored, since they're links or fit nothing in book.txt:
+          drafts
+
+        Complete editions: 2 of 2
+
+        """,
+    }
+  })
 }
 
 test "a revision whose own name is wrong blocks its unit" with scenarios {
