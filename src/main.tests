@@ -1,5 +1,6 @@
 // These tests run the real main on a simulated machine.
 import file_details
+import io
 import server/scenarios { CommandResult, main_host, run_command, write_file }
 import ./model
 
@@ -166,6 +167,69 @@ test "a revision in a misspelled folder gets the book refused" with scenarios {
     write_file("book/{path}.md", path)
     write_file("book/{path}.note", "source: original\napproved: yes\n")
     expect_refused([unlisted(folder)])
+  })
+}
+
+test "a folder is accepted just where book.txt lists it, whatever it holds" with scenarios {
+  (place, listed) = each(("", ["plants", "water", "drafts"]), ("water/", ["am", "ti", "en"]))
+
+  // One of these begins with a Cyrillic letter.
+  name = each("water", "drafts", "am", "en", "Water", "Am", "amh", "am ", "\u{430}m", "am.old")
+  holding: Str? = each(none, some("text.1.md"), some("am/text.2.note"))
+  with_tigrinya("unit: water\nfolder: en\nskip: drafts\n", () => {
+    main_host().run_function(() => io.make_folders(system.any_path("book/{place}{name}")))
+    if holding is some(file) { write_file("book/{place}{name}/{file}", "source: original") }
+    if listed.has(name) {
+      // The unit on water isn't finished.
+      outcome = run_command("book")
+      expect outcome.exit_code == 1 and outcome.stderr == ""
+    } else {
+      expect_refused([unlisted("{place}{name}")])
+    }
+  })
+}
+
+test "every unlisted folder, and every note beside book.txt, is named at once" with scenarios {
+  with_tigrinya("unit: water\n", () => {
+    for path in ["plants/amh/a", "plants/om/a", "water/\u{1b}[2J/a", "TEXT.2.NOTE.bak", "z.note"] {
+      write_file("book/{path}", "")
+    }
+
+    // What can't be read doesn't hide the rest.
+    main_host().run_function(() => {
+      file_details.chmod("book/plants/am/text.1.note", 0)
+      file_details.chmod("book/plants/amh", 0)
+    })
+
+    expect_refused([
+      "TEXT.2.NOTE.bak is a note beside book.txt",
+      unlisted("plants/amh"),
+      unlisted("plants/om"),
+      unlisted("water/\\x1b[2J"),
+      "z.note is a note beside book.txt",
+    ])
+  })
+}
+
+test "hidden names, links and what's deeper or skipped don't get the book refused" with scenarios {
+  with_tigrinya("skip: drafts\n", () => {
+    for path in [".git/a", "._text.1.note", "plants/.old/a", "plants/am/old/a", "drafts/a.note"] {
+      write_file("book/{path}", "")
+    }
+
+    main_host().run_function(() => {
+      file_details.chmod("book/drafts", 0)
+      file_details.make_symlink("plants", "book/plnts")
+      file_details.make_symlink("plants/am/text.1.note", "book/text.1.note")
+      file_details.make_symlink("am", "book/plants/amh")
+    })
+
+    outcome = run_command("book")
+    expect outcome.exit_code == 0
+    expect outcome.stdout.ends_with(
+      "book.txt:\n  drafts\n  plnts\n  text.1.note\n  plants/am/old\n  plants/amh\n\n"
+        + "Complete editions: 2 of 2\n"
+    )
   })
 }
 
