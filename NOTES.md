@@ -18,12 +18,6 @@ otherwise.
   the less cautious reading: a translation whose note wrongly says `source: original` never falls
   behind, even if a later minor revision names its real source. The alternative is to block a unit
   whose editions go back to different originals, which would forbid a drawing made for one region.
-- **Should every folder or file that book.txt doesn't list block the book?** No, since sources, new
-  languages and unfinished units need folders. This is the less cautious reading: only the wrong names
-  under "Other rules" block a unit. A revision saved as `plant/am/text.2`, beside book.txt, or as
-  `am/Text.2.md` with no note is just listed as ignored. A `plants/amh` that begins at revision 1 is just
-  listed as not used. And a rightly placed source that begins after revision 1 can be taken for a
-  stray. To tell them all apart, book.txt would have to list every folder.
 
 ## Rules that must always hold
 1. Nothing is staged unless it's approved, along with everything that it was made from.
@@ -33,13 +27,13 @@ otherwise.
 4. A unit and its answers always come from the same revision of the original text.
 5. An edition is staged whole or not at all: every unit, with its text, answers and drawings.
 6. A preview changes nothing, and staging never changes or removes a file that was already there.
+7. Nothing is staged from a book that has an unlisted folder.
 
 ## Other rules
 - The newest usable text that has usable answers is chosen, and then the newest of those answers. The
   preview says why a newer revision was passed over.
 - A language's own drawing comes before a shared one. Among shared ones, the first language in
   alphabetical order wins, and then its newest revision.
-- A language's folder needn't be an edition, so `en` or `art` can hold sources and wordless drawings.
 - A revision number that's skipped counts as a substantive revision of those before it.
 - A revision with two files, two notes, no note, a mistake in its note, or a link in place of a file is
   unclear. It blocks only what depends on it, or on the revisions before it.
@@ -52,14 +46,8 @@ otherwise.
   hidden files and folders are skipped silently.
 - A part in a folder that isn't an edition's is listed as not used, by its newest revision, unless one of
   an edition's revisions comes from it, or an edition shares it or a drawing that was made from it.
-- A revision also blocks its unit in every edition if its folder isn't an edition's, and differs only in
-  case from an edition's code or from another of the unit's folders, as `Am` does from `am`. So does a
-  folder beside book.txt that isn't listed, and differs only in case from the unit's name. Typing
-  an accented letter another way counts as such a difference.
-- A part that begins after revision 1, in a folder that isn't an edition's, blocks its unit too, if
-  another folder has a lower revision of that part that wasn't made from it. So `amh/text.2` is caught
-  beside `am/text.1`. If it's where it belongs, add a note for its revision 1. A lower revision whose
-  sources can't be traced only counts if its folder has also reached that part's first number.
+- A name that counts as a note gets the book refused if it's beside book.txt, unless it's hidden or a
+  link. Each path that's refused gets a line of its own.
 - A name has only letters (in any script), digits, `-` and `_`, and upper and lower case differ.
 - A file that the disk won't let the command read ends the run, and nothing is staged.
 - If no edition is complete, the `--out` folder isn't made.

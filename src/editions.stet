@@ -2,10 +2,10 @@
 import ./choosing { Pair, Pick }
 import ./history { History }
 import ./outline { Language, Unit }
-import ./strays { Stray }
 
-// What was found for one unit. Any stray blocks it.
-pub data Material { unit: Unit, history: History, strays: List<Stray> = [] }
+// What was found for one unit. `strays` has the paths of the notes that fit nothing in book.txt.
+// Each could be a substantive revision under the wrong name, so it blocks the unit.
+pub data Material { unit: Unit, history: History, strays: List<Text> = [] }
 
 pub data Book { languages: List<Language>, materials: List<Material> }
 

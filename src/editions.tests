@@ -32,7 +32,7 @@ test "one blocked unit blocks the edition" {
   edit material = book.materials[each(0, 1)]
   match each(0..3) {
     0 => material.unit.drawings.push("flower")
-    1 => material.strays.push(:note("am/txet.2.md.note"))
+    1 => material.strays.push("am/txet.2.md.note")
     else => material.history.put(helpers.id("am/answers.1"), :unclear("has no note"))
   }
 

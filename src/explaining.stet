@@ -4,7 +4,6 @@ import ./editions { Chapter, Material }
 import ./history { Flaw, History }
 import ./outline { Language }
 import ./revisions { Id, Series }
-import ./strays { Stray }
 
 // Begins a sentence about the revision `at`, with how `chain` leads to it.
 fn subject(chain: [Id], at: Id) -> Text {
@@ -101,15 +100,8 @@ fn why_no_drawing(history: History, own: Series) -> List<Text> {
   reasons
 }
 
-fn describe_stray(stray: Stray) -> Text {
-  match stray {
-    :note(path) =>
-      "stray: {path} isn't the note of a revision of anything that {outline.file_name} lists"
-    :lookalike(path, meant) => "stray: {path} may belong in the folder {meant}"
-    :sequel(id, earlier) =>
-      "stray: {id.label()} has no revision before it, so it may be meant to follow one "
-        + "in another folder, such as {earlier.label()}"
-  }
+fn describe_stray(path: Text) -> Text {
+  "stray: {path} isn't the note of a revision of anything that {outline.file_name} lists"
 }
 
 // Returns nothing if the unit is complete in this language.
@@ -141,7 +133,7 @@ pub fn passed_over(history: History, language: Text, chapter: Chapter) -> List<T
 }
 
 // Returns the newest revision of each part that no edition has, comes from or shares. Its folder
-// may be a new language's, or a wrong name for another.
+// may be a new language's, or the wrong one for it.
 pub fn unused(material: Material, languages: [Language]) -> List<Id> {
   var starts = List<Id>()
   for language in languages {

@@ -84,17 +84,26 @@ fn describe_staging_failure(failure: error.Error) -> Text {
   "couldn't stage: {failure.detail()}"
 }
 
+fn describe_misfiled(misfiled: reading.Misfiled) -> Text {
+  match misfiled {
+    :folder(path) => "{path} is a folder that {outline.file_name} doesn't list"
+    :note(path) => "{path} is a note beside {outline.file_name}"
+  }
+}
+
 fn main() -> u8 {
   options = cli.read<Options>("editions") catch e { return cli.report(e) }
   is_all_complete = run(options) catch e {
-    message = match e {
-      io.Error(failure) => failure.unquoted()
-      error.Error(failure) => describe_staging_failure(failure)
-      Mistake(mistake) => "{outline.file_name}: {mistake.describe()}"
-      OutIsInBook(_) => "--out can't be inside the book's folder"
+    messages: List<Text> = match e {
+      io.Error(failure) => [failure.unquoted()]
+      error.Error(failure) => [describe_staging_failure(failure)]
+      Mistake(mistake) => ["{outline.file_name}: {mistake.describe()}"]
+      reading.Refusal(refusal) => refusal.misfiled.map(describe_misfiled)
+      OutIsInBook(_) => ["--out can't be inside the book's folder"]
     }
 
-    return io.report(exit_failed, "editions: {system.unquoted_line(message)}")
+    for message in messages { Log.line("editions: {system.unquoted_line(message)}") }
+    return exit_failed
   }
 
   if is_all_complete { 0 } else { exit_blocked }

@@ -15,7 +15,8 @@ fn with_book(scene: fn()) {
   scenarios.run(main, autostart: false, () => {
     write_file(
       "book/book.txt",
-      "edition: am Amharic\nedition: om Afaan Oromo\nunit: plants\ndrawing: leaf\n",
+      "edition: am Amharic\nedition: om Afaan Oromo\nfolder: en\nfolder: ti\n"
+        + "unit: plants\ndrawing: leaf\n",
     )
 
     add_revision("am/text.1.md", "original")
@@ -92,7 +93,10 @@ test "the preview shows blockers, what was passed over and what was ignored" wit
 
 test "what was passed over in a later unit is shown under that unit" with scenarios {
   with_book(() => {
-    write_file("book/book.txt", "edition: am\nunit: plants\ndrawing: leaf\nunit: water\n")
+    write_file(
+      "book/book.txt",
+      "edition: am\nfolder: om\nunit: plants\ndrawing: leaf\nunit: water\n",
+    )
     for (name, note) in [
       ("text.1", "source: original\napproved: yes"),
       ("text.2", "source: original\napproved: no\nchange: minor"),
@@ -134,21 +138,6 @@ fn expect_stray(path: Str, reason: Str) {
   })
 }
 
-test "a revision in a folder with the wrong capitals blocks its unit" with scenarios {
-  match each(0..2) {
-    0 => expect_stray("plants/Am/text.2", "Am/text.2 may belong in the folder am")
-    else => expect_stray("Plants/am/text.2", "Plants/ may belong in the folder plants")
-  }
-}
-
-test "a revision in a misspelled language's folder blocks its unit" with scenarios {
-  expect_stray(
-    "plants/amh/text.2",
-    "amh/text.2 has no revision before it, so it may be meant to follow one "
-      + "in another folder, such as am/text.1",
-  )
-}
-
 // Expects the book to be refused for just these reasons, with nothing previewed or staged.
 fn expect_refused(reasons: [Text]) {
   expect run_command(each("book", "book --out press")) == CommandResult {
@@ -162,7 +151,15 @@ fn expect_refused(reasons: [Text]) {
 fn unlisted(path: Str) -> Text { "{path} is a folder that book.txt doesn't list" }
 
 test "a revision in a misspelled folder gets the book refused" with scenarios {
-  (path, folder) = each(("plnts/am/text.2", "plnts"), ("plants/amh/text.1", "plants/amh"))
+  (path, folder) = each(
+    ("plnts/am/text.2", "plnts"),
+    ("Plants/am/text.2", "Plants"),
+    ("plants/amh/text.1", "plants/amh"),
+    ("plants/amh/text.2", "plants/amh"),
+    ("plants/Am/text.2", "plants/Am"),
+    ("plants/am /text.2", "plants/am "),
+  )
+
   with_tigrinya("", () => {
     write_file("book/{path}.md", path)
     write_file("book/{path}.note", "source: original\napproved: yes\n")
@@ -262,7 +259,7 @@ test "a listed source may begin at any revision, and a skipped folder isn't read
 }
 
 test "a revision whose own name is wrong blocks its unit" with scenarios {
-  name = each("am/Text.2", "am/text2", "am/text.1.1", "am /text.2", "text.2")
+  name = each("am/Text.2", "am/text2", "am/text.1.1", "text.2")
   expect_stray(
     "plants/{name}",
     "{name}.note isn't the note of a revision of anything that book.txt lists",
@@ -287,21 +284,22 @@ test "a translation with no note doesn't block others whose source joined the bo
   })
 }
 
-test "a revision in a copy of a language's folder is named in the preview" with scenarios {
+test "a revision in a listed folder that no edition uses is named in the preview" with scenarios {
   with_book(() => {
-    add_revision("am-new/text.1.md", "original")
-    add_revision("am-new/text.2.md", "original")
+    add_revision("en/text.1.md", "am/text.1")
+    add_revision("en/text.2.md", "am/text.1")
     outcome = run_command("book")
     expect outcome.exit_code == 0
     expect outcome.stdout.ends_with(
       "\n\nNot used by any edition, so check that they're in the right folder:\n"
-        + "  plants: am-new/text.2\n\nComplete editions: 2 of 2\n"
+        + "  plants: en/text.2\n\nComplete editions: 2 of 2\n"
     )
   })
 }
 
-test "wherever a revision is saved, the preview shows a change" with scenarios {
-  folder = each("", "plants/", "plant/") + each("", "amh/", "am/new/")
+test "wherever a revision is saved, the book is refused or the preview shows a change"
+    with scenarios {
+  folder = each("", "plants/", "plant/") + each("", "amh/", "en/", "am/new/")
   (part, words) = each(("text", "yes"), ("leaf", "no"))
   (first, last) = each((1, 1), (1, 2), (2, 2))
   ending = each("md", "note")
@@ -315,7 +313,12 @@ test "wherever a revision is saved, the preview shows a change" with scenarios {
     }
 
     outcome = run_command("book")
-    expect outcome.stderr == "" and outcome.stdout != earlier
+    is_listed = folder is "plants/" | "plants/en/" | "plants/am/new/"
+    if is_listed or (folder == "" and ending == "md") {
+      expect outcome.stderr == "" and outcome.stdout != earlier
+    } else {
+      expect outcome.exit_code == 2 and outcome.stdout == ""
+    }
   })
 }
 

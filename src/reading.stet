@@ -3,12 +3,18 @@ import io
 import ./editions { Book, Material }
 import ./history { History, Revision }
 import ./notes
-import ./outline { Unit }
+import ./outline { Outline, Unit }
 import ./revisions { Id }
-import ./strays
 
 // `ignored` has the paths that aren't part of the book, in case one was meant to be.
 pub data Survey { book: Book, ignored: List<Text> }
+
+// What could be or hold a revision under the wrong name, which would make nothing stale.
+pub type Misfiled =
+  | folder(path: Text)  // book.txt doesn't list it.
+  | note(path: Text)    // It's beside book.txt.
+
+pub data Refusal { misfiled: List<Misfiled> }
 
 fn is_hidden(path: Str) -> Bool { path.starts_with(".") or path.contains("/.") }
 
@@ -140,7 +146,7 @@ fn read_material(book: io.Folder, unit: Unit, edit ignored: List<Text>) -> Mater
     if revision_at(unit, entry.name) is some(id) {
       by_revision.get_or_insert(id, []).push(entry)
     } else if is_note(entry) {
-      material.strays.push(:note(entry.name))
+      material.strays.push(entry.name)
     } else {
       ignored.push("{unit.name}/{entry.name}")
     }
@@ -161,34 +167,39 @@ fn read_material(book: io.Folder, unit: Unit, edit ignored: List<Text>) -> Mater
   material
 }
 
-// `codes` are the editions', and `unlisted` has the folders beside book.txt that aren't units.
-fn add_misfiled(edit material: Material, codes: [Text], unlisted: [Text]) {
-  claim identical(material, Material { ..old material, strays: material.strays })
-  claim if material.strays.is_empty() {
-    (old material).strays.is_empty() and strays.has_no_lookalike(material.history, codes)
-  }
+fn unlisted_in_unit(book: io.Folder, listed: Outline, unit: Str) -> List<Misfiled> {
+  book.list(unit)
+    .filter(entry => entry.stat.kind is :folder and not is_hidden(entry.name))
+    .filter(entry => not listed.has_edition(entry.name) and not listed.folders.has(entry.name))
+    .map(entry => Misfiled.folder("{unit}/{entry.name}"))
+}
 
-  material.strays.append(strays.misfiled(material.history, codes))
-  for name in unlisted {
-    if strays.looks_like(name, material.unit.name) {
-      material.strays.push(:lookalike("{name}/", material.unit.name))
+// Fails with all that's misfiled, or else returns the names beside book.txt that are ignored.
+fn check_folders(book: io.Folder, listed: Outline) -> List<Text> {
+  var ignored = List<Text>(), misfiled = List<Misfiled>()
+  for entry in book.list() {
+    if is_hidden(entry.name) or entry.name == outline.file_name { continue }
+    match entry.stat.kind {
+      :folder if listed.has_unit(entry.name) =>
+        misfiled.append(unlisted_in_unit(book, listed, entry.name))
+      :folder if not listed.skipped.has(entry.name) => misfiled.push(:folder(entry.name))
+      :folder | :link => ignored.push(entry.name)
+      _ if is_note(entry) => misfiled.push(:note(entry.name))
+      else => ignored.push(entry.name)
     }
   }
+
+  if not misfiled.is_empty() { fail Refusal { misfiled } }
+  ignored
 }
 
-// It has the history that was read for its unit, and has a stray if one was found there, or if a
-// revision's folder has the wrong capitals.
-spec fn was_surveyed(material: Material, codes: [Text]) -> Bool {
-  any read_material(_, unit, _) returned found {
-    unit == material.unit
-      and identical(material.history, found.history)
-      and if material.strays.is_empty() {
-        found.strays.is_empty() and strays.has_no_lookalike(material.history, codes)
-      }
-  }
+// It has the history that was read for its unit, and the strays that were found there.
+spec fn was_surveyed(material: Material) -> Bool {
+  any read_material(_, _, _) returned found { identical(material, found) }
 }
 
-// Fails if book.txt has a mistake, or the disk does. Any other mistake only blocks what it touches.
+// Fails if book.txt has a mistake, something is misfiled, or the disk fails. Any other mistake only
+// blocks what it touches.
 pub fn survey(folder: io.Folder) -> Survey {
   // The book has the editions and the units that were read from book.txt, in the same order.
   claim if succeeds {
@@ -201,28 +212,15 @@ pub fn survey(folder: io.Folder) -> Survey {
 
   claim if succeeds { result.book.is_well_named() }
   claim if succeeds {
-    every material in result.book.materials {
-      was_surveyed(material, result.book.languages.map(language => language.code))
-    }
+    every material in result.book.materials { was_surveyed(material) }
   }
 
   contents = outline.parse(folder.read(outline.file_name))
-  var ignored = List<Text>(), materials = List<Material>(), unlisted = List<Text>()
-  for entry in folder.list() {
-    if is_hidden(entry.name) or entry.name == outline.file_name { continue }
-    is_unit = entry.stat.kind is :folder and contents.units.any(unit => unit.name == entry.name)
-    if is_unit { continue }
-    ignored.push(entry.name)
-    if entry.stat.kind is :folder { unlisted.push(entry.name) }
-  }
-
-  codes = contents.languages.map(language => language.code)
+  var ignored = check_folders(folder, contents), materials = List<Material>()
   for at, unit in contents.units {
     invariant materials.size == at and every i in 0..at { materials[i].unit == contents.units[i] }
 
-    var material = read_material(folder, unit, edit ignored)
-    add_misfiled(edit material, codes, unlisted)
-    materials.push(material)
+    materials.push(read_material(folder, unit, edit ignored))
   }
 
   Survey { book: Book { languages: contents.languages, materials }, ignored }

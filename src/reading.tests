@@ -7,7 +7,8 @@ const approved = Note { source: none, is_approved: true }
 
 fn disk_with_book() -> FakeDisk {
   var disk = FakeDisk.new()
-  disk.files["book/book.txt"] = copy "edition: am\nunit: plants\ndrawing: leaf\nunit: water".bytes
+  listed = "edition: am\nunit: plants\ndrawing: leaf\nunit: water\nfolder: new\nskip: soil"
+  disk.files["book/book.txt"] = copy listed.bytes
   disk.files["book/plants/am/text.1.md"] = []
   disk.files["book/plants/am/text.1.note"] = copy "source: original\napproved: yes".bytes
   disk
@@ -61,14 +62,16 @@ test "a note with an altered ending is neither a revision's file, nor trusted as
 test "a note with an altered ending is still a stray if it fits nothing" {
   path = "am/{each("TEXT.2", "text2", "root.1")}{altered_note_ending()}"
   Fs.files["book/plants/{path}"] = []
-  expect surveyed().book.materials[0].strays == [:note(path)]
+  expect surveyed().book.materials[0].strays == [path]
 }
 
 test "a file isn't a note just because that word is in its path" {
   io.rename("book/plants/am/text.1.md", "book/plants/am/text.1.notebook")
-  Fs.files["book/plants/{each("note", "am/note.md", "am/footnote.md", "my.note.files/a.md")}"] = []
+  Fs.files["book/plants/{each("note", "am/note.md", "am/footnote.md")}"] = []
   expect revision("am/text.1") == :noted(approved, "am/text.1.notebook")
   expect surveyed().book.materials[0].strays.is_empty()
+  Fs.files["book/plants/my.note.files/a.md"] = []
+  expect surveyed() fails Refusal { misfiled: [:folder("plants/my.note.files")] }
 }
 
 test "a link isn't followed" {
@@ -96,19 +99,21 @@ test "a note that fits nothing is a stray, other such files are listed, and hidd
   }
 
   expect surveyed().book.materials[0].strays
-    == [:note("am/old/text.2.note"), :note("am/txet.2.note"), :note("text.2.note")]
+    == ["am/old/text.2.note", "am/txet.2.note", "text.2.note"]
   expect surveyed().ignored == ["minutes.txt", "soil", "plants/am/old", "plants/am/text 2.md"]
 }
 
-test "a note anywhere in a unit's folder is either a revision or a stray" {
+test "a note anywhere in a unit's folder is a revision or a stray, or gets the book refused" {
   var path = ""
   for _ in 0..each(0..5) { path.add(each("am/", "new/", "text.3.pages/")) }
   path.add("text.2.note")
   Fs.files["book/plants/{path}"] = []
-  if path.count("/") == 1 and not path.contains("pages") {
+  if path.starts_with("text.3.pages/") {
+    expect surveyed() fails Refusal { misfiled: [:folder("plants/text.3.pages")] }
+  } else if path.count("/") == 1 {
     expect revision(path) is not none
   } else {
-    expect surveyed().book.materials[0].strays.has(:note(path))
+    expect surveyed().book.materials[0].strays.has(path)
   }
 }
 

@@ -28,12 +28,12 @@ cmp book/water/om/text.2.md first/om/02-water/text.md
 cmp book/water/am/drop.1.svg first/om/02-water/drop.svg
 cmp book/plants/om/leaf.1.svg first/om/01-plants/leaf.svg
 
-# A substantive revision in a misnamed folder blocks the editions that it would have made stale.
+# A substantive revision in a misnamed folder gets the book refused.
 for folder in Am amh; do
   mkdir "book/plants/$folder"
   add_revision "plants/$folder/text.2.md" original
-  expect_exit 1 book --out misfiled
-  grep -qF "stray: $folder/text.2" output
+  expect_exit 2 book --out misfiled
+  grep -qF "plants/$folder is a folder that book.txt doesn't list" output
   test ! -e misfiled
   rm -r "book/plants/$folder"
 done
