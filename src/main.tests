@@ -4,6 +4,8 @@ import io
 import server/scenarios { CommandResult, main_host, run_command, write_file }
 import ./model
 
+const wordless = "approved: yes\nwords: no"
+
 // Adds a revision of the unit on plants. The file holds its own name.
 fn add_revision(name: Str, source: Str, more: Str = "approved: yes") {
   write_file("book/plants/{name}", name)
@@ -21,7 +23,7 @@ fn with_book(scene: fn()) {
 
     add_revision("am/text.1.md", "original")
     add_revision("am/answers.1.md", "am/text.1")
-    add_revision("am/leaf.1.svg", "original", "approved: yes\nwords: no")
+    add_revision("am/leaf.1.svg", "original", wordless)
     add_revision("om/text.1.odt", "am/text.1")
     add_revision("om/answers.1.md", "am/answers.1")
     scene()
@@ -318,6 +320,88 @@ test "wherever a revision is saved, the book is refused or the preview shows a c
       expect outcome.stderr == "" and outcome.stdout != earlier
     } else {
       expect outcome.exit_code == 2 and outcome.stdout == ""
+    }
+  })
+}
+
+test "a bare drawing isn't shared while another folder has it with labels" with scenarios {
+  with_tigrinya("folder: art\ndrawing: leaf\n", () => {
+    add_revision("art/leaf.1.svg", "original", wordless)
+    add_revision("am/leaf.1.svg", "art/leaf.1")
+    expect run_command("book --out press") == CommandResult {
+      exit_code: 1,
+      stdout: """
+        Amharic (am): complete
+          01-plants/text.md <- am/text.1
+          01-plants/answers.md <- am/answers.1 <- am/text.1
+          01-plants/leaf.svg <- am/leaf.1 <- art/leaf.1
+
+        Tigrinya (ti): blocked
+          plants
+            missing: there's no ti/leaf
+            labeled: am/leaf.1 has words, so it can't be shared
+
+        Complete editions: 1 of 2
+        Staged: am
+
+        """,
+    }
+
+    expect files_in("press") == staged_amharic
+  })
+}
+
+test "a bare drawing doesn't stand in for labeled ones that have gone stale" with scenarios {
+  with_tigrinya("folder: art\ndrawing: leaf\n", () => {
+    add_revision("art/leaf.1.svg", "original", wordless)
+    add_revision("am/leaf.1.svg", "art/leaf.1")
+    add_revision("ti/leaf.1.svg", "am/leaf.1")
+    add_revision("art/leaf.2.svg", "original", wordless)
+    expect run_command("book --out press") == CommandResult {
+      exit_code: 1,
+      stdout: """
+        Amharic (am): blocked
+          plants
+            stale: am/leaf.1 comes from art/leaf.1, which had a substantive revision in art/leaf.2
+
+        Tigrinya (ti): blocked
+          plants
+            stale: ti/leaf.1 comes by way of am/leaf.1 from art/leaf.1, which had a substantive revision in art/leaf.2
+
+        Complete editions: 0 of 2
+        Nothing was staged.
+
+        """,
+    }
+  })
+}
+
+test "a drawing is shared once its labels are gone, and an edition's own may be bare"
+    with scenarios {
+  with_tigrinya("drawing: leaf\nfolder: art\ndrawing: root\n", () => {
+    add_revision("art/leaf.1.svg", "original", wordless)
+    add_revision("am/leaf.1.svg", "art/leaf.1")
+    add_revision("am/leaf.2.svg", "art/leaf.1", wordless)
+    add_revision("art/root.1.svg", "original", wordless)
+    add_revision("am/root.1.svg", "art/root.1")
+    add_revision("ti/root.1.svg", "art/root.1", wordless)
+    expect run_command("book") == CommandResult {
+      stdout: """
+        Amharic (am): complete
+          01-plants/text.md <- am/text.1
+          01-plants/answers.md <- am/answers.1 <- am/text.1
+          01-plants/leaf.svg <- am/leaf.2 <- art/leaf.1
+          01-plants/root.svg <- am/root.1 <- art/root.1
+
+        Tigrinya (ti): complete
+          01-plants/text.md <- ti/text.1 <- am/text.1
+          01-plants/answers.md <- ti/answers.1 <- am/answers.1 <- am/text.1
+          01-plants/leaf.svg <- am/leaf.2 <- art/leaf.1 (shared, no words)
+          01-plants/root.svg <- ti/root.1 <- art/root.1
+
+        Complete editions: 2 of 2
+
+        """,
     }
   })
 }
