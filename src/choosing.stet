@@ -28,7 +28,9 @@ pub spec fn is_fit_drawing(history: History, language: Text, name: Text, pick: P
   pick.id.series.part == :drawing(name)
     and is_usable(history, pick)
     and history.note_of(pick.id.series, pick.id.number) is some(note)
-    and (pick.id.series.language == language or not note.has_words)
+    and if pick.id.series.language != language {
+      not note.has_words and history.is_bare_everywhere(:drawing(name))
+    }
 }
 
 // The text decides which pair is newer, and the answers only break a tie.

@@ -85,6 +85,21 @@ pub spec fn History.is_up_to_date(self, id: Id) -> Bool {
   }
 }
 
+pub spec fn History.is_newest(self, id: Id) -> Bool {
+  @get(id) is not none and every other: Id {
+    if other.series == id.series and @get(other) is not none { other.number <= id.number }
+  }
+}
+
+// In each folder that has the part, its last revision has a note that says it has no words.
+pub spec fn History.is_bare_everywhere(self, part: Part) -> Bool {
+  every id: Id {
+    if id.series.part == part and @is_newest(id) {
+      @note_of(id.series, id.number) is some(note) and not note.has_words
+    }
+  }
+}
+
 pub spec fn History.is_sound_link(self, id: Id, source: Id?) -> Bool {
   @note_of(id.series, id.number) is some(note)
     and note.source == source

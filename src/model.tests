@@ -36,12 +36,12 @@ pub fn Part.is_drawing(self) -> Bool { self is :leaf | :root }
 pub fn World.parts(self) -> List<Part> { [Part.text, Part.answers] + @drawings }
 
 // Every edition starts out complete, with Tigrinya translated by way of Afaan Oromo. It shares the
-// Amharic leaf, and has its own root.
+// leaf, which has no words, and has its own root.
 pub fn World.new(drawings: [Part]) -> World {
   var world = World { drawings, rows: [] }
   for part in copy world.parts() {
     world.apply(Step { ..plain_step(:am, part, :am), is_wordless: part is :leaf })
-    world.apply(plain_step(:om, part, :am))
+    world.apply(Step { ..plain_step(:om, part, :am), is_wordless: part is :leaf })
     if part is not :leaf { world.apply(plain_step(:ti, part, :om)) }
   }
 
@@ -116,8 +116,15 @@ pub fn World.edition(self, language: Language) -> List<Name>? {
   (text, answers) = try pairs.max_by(pair => (pair.0.number, pair.1.number))
   var names: List<Name> = [text, answers]
   for part in @drawings {
+    is_labeled = @rows.any(row => {
+      row.name.part == part
+        and row.name.number == @newest(row.name.language, part)
+        and (row.has_words or not row.has_note)
+    })
+
     allowed = usable.filter(row => {
-      row.name.part == part and (row.name.language == language or not row.has_words)
+      row.name.part == part
+        and (row.name.language == language or (not row.has_words and not is_labeled))
     })
 
     names.push(try allowed.map(row => row.name).min_by(name => {
