@@ -10,10 +10,6 @@ otherwise.
 - **Do the sources of an approved translation need approval too?** Yes, all along the chain.
 - **Is a minor revision a different "source revision" when a unit is paired with its answers?** Yes.
   Both chains have to end at the very same revision of the original text.
-- **May a drawing without words stand in for a labeled one that's stale, or was never made?** Yes, since
-  the spec lets it be shared. This is the less cautious reading: one edition can have a bare diagram
-  where another has labels. The preview marks it as shared, and says why a stale one was passed over.
-  The alternative is to share a drawing only while no language has a labeled version of it.
 - **May a text or a drawing have originals in two languages?** Yes, since the notes are trusted. This is
   the less cautious reading: a translation whose note wrongly says `source: original` never falls
   behind, even if a later minor revision names its real source. The alternative is to block a unit
@@ -28,6 +24,7 @@ otherwise.
 5. An edition is staged whole or not at all: every unit, with its text, answers and drawings.
 6. A preview changes nothing, and staging never changes or removes a file that was already there.
 7. Nothing is staged from a book that has an unlisted folder.
+8. No edition is given another folder's bare drawing while any folder's newest version of it has labels.
 
 ## Other rules
 - The newest usable text that has usable answers is chosen, and then the newest of those answers. The

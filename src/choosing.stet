@@ -95,7 +95,8 @@ pub fn choose_pair(history: History, language: Text) -> Pair? {
   none
 }
 
-// Returns the language's own drawing if that's usable, and otherwise one without words.
+// Returns the language's own drawing if that's usable. Otherwise it returns one without words,
+// unless some folder shows that the drawing is meant to have labels.
 pub fn choose_drawing(history: History, language: Text, name: Text) -> Pick? {
   claim if result is some(pick) { is_fit_drawing(history, language, name, pick) }
 
@@ -110,6 +111,7 @@ pub fn choose_drawing(history: History, language: Text, name: Text) -> Pick? {
     return own
   }
 
+  if history.is_labeled(:drawing(name)) { return none }
   choose_shared(history, name)
 }
 

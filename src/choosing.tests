@@ -71,8 +71,7 @@ test "labels that were added to a wordless drawing make it unshareable" {
 test "a language's own drawing comes first, until it falls behind its source" {
   labeled: List<Str> = ["am/leaf.1 original wordless", "ti/leaf.1 am/leaf.1"]
   expect leaf_from(labeled) == "ti/leaf.1"
-  expect leaf_from(labeled + ["am/leaf.2 original"]) == "none"
-  expect leaf_from(labeled + ["am/leaf.2 original wordless"]) == "am/leaf.2"
+  expect leaf_from(labeled + [each("am/leaf.2 original", "am/leaf.2 original wordless")]) == "none"
 }
 
 test "the choice among shared drawings doesn't depend on the order that they were found in" {
@@ -86,6 +85,16 @@ test "the choice among shared drawings doesn't depend on the order that they wer
   expect leaf_from(lines) == "am/leaf.2"
 }
 
-test "a wordless drawing is shared even if it was made from a labeled one" {
-  expect leaf_from(["am/leaf.1 original", "om/leaf.1 am/leaf.1 wordless"]) == "om/leaf.1"
+test "a wordless drawing that was made from a labeled one is shared once the labels are gone" {
+  made: List<Str> = ["am/leaf.1 original", "om/leaf.1 am/leaf.1 wordless"]
+  expect leaf_from(made) == "none"
+  expect leaf_from(made + ["am/leaf.2 original wordless minor draft"]) == "om/leaf.1"
+}
+
+test "any folder's newest revision stops the sharing unless it says it has no words, usable or not" {
+  folder = each("am", "en", "ti")
+  state = each("art/leaf.1", "art/leaf.2 draft", "art/leaf.2 deleted")
+  lines: List<Str> = ["art/leaf.1 original wordless", "art/leaf.2 original wordless"]
+  expect leaf_from(lines + ["{folder}/leaf.1 {state} wordless"]) == "art/leaf.2"
+  expect leaf_from(lines + ["{folder}/leaf.1 {state} {each("", "wordless unclear")}"]) == "none"
 }

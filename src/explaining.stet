@@ -126,7 +126,7 @@ pub fn passed_over(history: History, language: Text, chapter: Chapter) -> List<T
   for pick in chapter.drawings {
     own = Series { ..pick.id.series, language }
     if not history.ids_in(own).is_empty() { reasons.append(why_not_newest(history, own)) }
-    if pick.id.series != own { reasons.append(why_not_shared(history, pick.id.series)) }
+    if pick.id.series != own { reasons.append(why_not_newest(history, pick.id.series)) }
   }
 
   reasons

@@ -60,6 +60,10 @@ test "a draft that isn't in the way isn't called a blocker" {
 }
 
 test "a drawing's blocker says why it can't be shared, unless the language has its own" {
+  expect blocked(["am/leaf.2 original minor"])
+    == "missing: there's no ti/leaf\nlabeled: am/leaf.2 has words, so it can't be shared"
+  expect blocked(["om/leaf.1 am/leaf.1 unclear"])
+    == "missing: there's no ti/leaf\nunclear: om/leaf.1 has no note"
   expect blocked(["am/leaf.1 original"])
     == "missing: there's no ti/leaf\nlabeled: am/leaf.1 has words, so it can't be shared"
   expect blocked(["am/leaf.1 original wordless draft"])
@@ -72,10 +76,10 @@ test "what a complete unit passed over is explained" {
   expect remarks(["ti/text.2 om/text.1 minor draft"]) == "unapproved: ti/text.2 isn't approved"
   expect remarks(["am/text.2 original minor", "ti/text.2 am/text.2 minor"])
     == "mismatched: ti/text.2 goes back to am/text.2, but ti/answers.1 to am/text.1"
-  expect remarks(["ti/leaf.1 am/leaf.1", "am/leaf.2 original wordless"])
+  expect remarks(["ti/leaf.1 am/leaf.1 wordless", "am/leaf.2 original wordless"])
     == "stale: ti/leaf.1 comes from am/leaf.1, which had a substantive revision in am/leaf.2"
-  expect remarks(["am/leaf.2 original minor"])
-    == "labeled: am/leaf.2 has words, so it can't be shared"
+  expect remarks(["am/leaf.2 original minor wordless draft"])
+    == "unapproved: am/leaf.2 isn't approved"
 }
 
 fn unused_with(changes: [Str]) -> Text {
@@ -89,6 +93,10 @@ test "another folder's part is unused unless an edition comes from it or shares 
     == "en/answers.1"
   expect unused_with(["so/text.1 am/text.1", "so/text.2 am/text.1"]) == "so/text.2"
   expect unused_with(["art/leaf.1 original wordless"]) == "art/leaf.1"
-  expect unused_with(["am/leaf.1 original", "en/leaf.1 original", "art/leaf.1 en/leaf.1 wordless"])
-    == ""
+  expect unused_with([
+    "am/leaf.1 en/leaf.1 wordless draft",
+    "en/leaf.1 original wordless deleted",
+    "fr/leaf.1 en/leaf.1 wordless deleted",
+    "so/leaf.1 fr/leaf.1 wordless",
+  ]) == ""
 }

@@ -32,7 +32,7 @@ pub fn History.get(self, id: Id) -> read Revision? { (try @series.get(id.series)
 
 // Newest first.
 pub fn History.ids_in(self, series: Series) -> List<Id> {
-  claim every id in result { id.series == series }
+  claim every id in result { id.series == series and @get(id) is not none }
   claim every id: Id {
     if id.series == series and @get(id) is not none { result.has(id) }
   }
@@ -65,6 +65,15 @@ pub fn History.is_original(self, id: Id) -> Bool {
 
 pub fn History.is_wordless(self, id: Id) -> Bool {
   @get(id) is some(:noted(note, _)) and not note.has_words
+}
+
+// Whether any folder's newest revision of the drawing has words, or is unclear and so may have.
+pub fn History.is_labeled(self, part: Part) -> Bool {
+  claim result == not @is_bare_everywhere(part)
+
+  @series_of(part).any(series => {
+    @ids_in(series).first() is some(newest) and not @is_wordless(newest)
+  })
 }
 
 // The rules, for the claims. They share no code with what they judge.
