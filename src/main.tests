@@ -406,6 +406,35 @@ test "a drawing is shared once its labels are gone, and an edition's own may be 
   })
 }
 
+test "a translation that's wrongly called an original blocks its unit in every edition"
+    with scenarios {
+  with_tigrinya("drawing: leaf\n", () => {
+    add_revision("am/text.2.md", "original")
+    add_revision("am/answers.1.md", "am/text.2")
+    add_revision("ti/text.1.md", "original")
+    add_revision("ti/answers.1.md", "ti/text.1")
+    add_revision("am/leaf.1.svg", "original")
+    add_revision("ti/leaf.1.svg", "original")
+    expect run_command("book") == CommandResult {
+      exit_code: 1,
+      stdout: """
+        Amharic (am): blocked
+          plants
+            originals: more than one folder has an original (am/text.2, ti/text.1)
+            originals: more than one folder has an original (am/leaf.1, ti/leaf.1)
+
+        Tigrinya (ti): blocked
+          plants
+            originals: more than one folder has an original (am/text.2, ti/text.1)
+            originals: more than one folder has an original (am/leaf.1, ti/leaf.1)
+
+        Complete editions: 0 of 2
+
+        """,
+    }
+  })
+}
+
 test "a misspelled option exits with 2, and stages nothing" with scenarios {
   with_book(() => {
     outcome = run_command("book --otu press")
