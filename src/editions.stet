@@ -23,9 +23,16 @@ pub fn Chapter.picks(self) -> List<Pick> {
   [@pair.text, @pair.answers] + @drawings
 }
 
+// Nothing blocks the unit in every edition.
+pub spec fn Material.is_in_order(self) -> Bool {
+  @strays.is_empty()
+    and @history.has_one_origin(:text)
+    and every name in @unit.drawings { @history.has_one_origin(:drawing(name)) }
+}
+
 pub spec fn is_complete(material: Material, language: Text, chapter: Chapter) -> Bool {
   chapter.unit == material.unit.name
-    and material.strays.is_empty()
+    and material.is_in_order()
     and choosing.is_fit_pair(material.history, language, chapter.pair)
     and chapter.drawings.size == material.unit.drawings.size
     and every at, name in material.unit.drawings {
@@ -52,7 +59,7 @@ pub spec fn is_best(material: Material, language: Text, chapter: Chapter) -> Boo
 
 // The unit has files that would complete it, whichever of them is chosen.
 pub spec fn can_be_completed(material: Material, language: Text) -> Bool {
-  material.strays.is_empty()
+  material.is_in_order()
     and (any pair: Pair { choosing.is_fit_pair(material.history, language, pair) })
     and every name in material.unit.drawings {
       any pick: Pick {

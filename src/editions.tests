@@ -59,3 +59,18 @@ test "after each step, every language's files match the model's" (steps: List<mo
     }
   }
 }
+
+test "after each step, the complete editions all go back to the same folders' originals" (
+  steps: List<model.Step>,
+) {
+  var world = model.World.new([:root, :leaf])
+  for step in steps {
+    world.apply(step)
+    material = material_of(world)
+    origins = model.Language.all
+      .filter_map(language => make_chapter(material, language.name))
+      .map(chapter => chapter.picks().map(pick => pick.original.series))
+
+    expect origins.all(found => found == origins[0])
+  }
+}

@@ -109,6 +109,24 @@ pub spec fn History.is_bare_everywhere(self, part: Part) -> Bool {
   }
 }
 
+pub spec fn History.is_current_original(self, id: Id) -> Bool {
+  @note_of(id.series, id.number) is some(note) and note.source is none and @is_up_to_date(id)
+}
+
+// The part has a current original in one folder at most.
+pub spec fn History.has_one_origin(self, part: Part) -> Bool {
+  every first: Id {
+    every second: Id {
+      if first.series.part == part
+          and @is_current_original(first)
+          and second.series.part == part
+          and @is_current_original(second) {
+        first.series == second.series
+      }
+    }
+  }
+}
+
 pub spec fn History.is_sound_link(self, id: Id, source: Id?) -> Bool {
   @note_of(id.series, id.number) is some(note)
     and note.source == source

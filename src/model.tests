@@ -91,19 +91,41 @@ fn World.noted(self, name: Name) -> Row? {
   @rows.first_where(row => row.name == name and row.has_note)
 }
 
+fn World.is_revised(self, name: Name) -> Bool {
+  for number in name.number + 1..=@newest(name.language, name.part) {
+    if not (@noted(Name { ..name, number }) is some(row) and row.is_minor) { return true }
+  }
+
+  false
+}
+
 // Returns the original, if everything from `name` back to it is approved and hasn't been revised.
 pub fn World.good_original(self, name: Name, depth: Int = 0) -> Name? {
   row = try @noted(name)
-  if depth > @rows.size or not row.is_approved { return none }
-  for number in name.number + 1..=@newest(name.language, name.part) {
-    if not (try @noted(Name { ..name, number })).is_minor { return none }
-  }
-
+  if depth > @rows.size or not row.is_approved or @is_revised(name) { return none }
   if row.source is some(source) { @good_original(source, depth + 1) } else { name }
+}
+
+// For each part that has current originals in several languages, returns each one's newest.
+pub fn World.rival_originals(self) -> List<List<Name>> {
+  current = @rows
+    .filter(row => row.has_note and row.source is none and not @is_revised(row.name))
+    .map(row => row.name)
+
+  by_part = @parts().map(part => {
+    Language.all.filter_map(language => {
+      current
+        .filter(name => name.part == part and name.language == language)
+        .max_by(name => name.number)
+    })
+  })
+
+  by_part.filter(names => names.size > 1)
 }
 
 // Returns the text, the answers and the drawings of an edition, or none if it's blocked.
 pub fn World.edition(self, language: Language) -> List<Name>? {
+  if not @rival_originals().is_empty() { return none }
   usable = @rows.filter(row => row.has_file and @good_original(row.name) is not none)
   own = usable.map(row => row.name).filter(name => name.language == language)
   var pairs = List<(Name, Name)>()
