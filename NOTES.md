@@ -10,10 +10,6 @@ otherwise.
 - **Do the sources of an approved translation need approval too?** Yes, all along the chain.
 - **Is a minor revision a different "source revision" when a unit is paired with its answers?** Yes.
   Both chains have to end at the very same revision of the original text.
-- **May a text or a drawing have originals in two languages?** Yes, since the notes are trusted. This is
-  the less cautious reading: a translation whose note wrongly says `source: original` never falls
-  behind, even if a later minor revision names its real source. The alternative is to block a unit
-  whose editions go back to different originals, which would forbid a drawing made for one region.
 
 ## Rules that must always hold
 1. Nothing is staged unless it's approved, along with everything that it was made from.
@@ -25,6 +21,7 @@ otherwise.
 6. A preview changes nothing, and staging never changes or removes a file that was already there.
 7. Nothing is staged from a book that has an unlisted folder.
 8. No edition is given another folder's bare drawing while any folder's newest version of it has labels.
+9. In all complete editions, each text or drawing goes back to the same folder's original.
 
 ## Other rules
 - The newest usable text that has usable answers is chosen, and then the newest of those answers. The

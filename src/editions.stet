@@ -2,6 +2,7 @@
 import ./choosing { Pair, Pick }
 import ./history { History }
 import ./outline { Language, Unit }
+import ./revisions { Id, Part }
 
 // What was found for one unit. `strays` has the paths of the notes that fit nothing in book.txt.
 // Each could be a substantive revision under the wrong name, so it blocks the unit.
@@ -90,12 +91,19 @@ pub spec fn Book.yields(self, complete: [Edition]) -> Bool {
     and every edition in complete { @has_edition(edition) }
 }
 
+// Has a list for each part that has current originals in several folders, with the text's first.
+// One of them may be a translation that would never go stale, so they block the unit.
+pub fn Material.rival_originals(self) -> List<List<Id>> {
+  parts = [Part.text] + @unit.drawings.map(name => Part.drawing(name))
+  parts.filter_map(part => @history.rival_originals(part))
+}
+
 pub fn make_chapter(material: Material, language: Text) -> Chapter? {
   claim if result is some(chapter) { is_complete(material, language, chapter) }
   claim if result is some(chapter) { is_best(material, language, chapter) }
   claim (result is not none) == can_be_completed(material, language)
 
-  if not material.strays.is_empty() { return none }
+  if not material.strays.is_empty() or not material.rival_originals().is_empty() { return none }
   pair = try choosing.choose_pair(material.history, language)
   var drawings = List<Pick>()
   for name in material.unit.drawings {

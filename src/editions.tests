@@ -51,6 +51,9 @@ test "after each step, every language's files match the model's" (steps: List<mo
   for step in steps {
     world.apply(step)
     material = material_of(world)
+    expect material.rival_originals().map(ids => ids.map(id => id.label()))
+      == world.rival_originals().map(names => names.map(name => name.path()))
+
     for language in model.Language.all {
       chapter = make_chapter(material, language.name)
       expect chapter.map(made => made.picks().map(pick => pick.id.label()))

@@ -104,9 +104,15 @@ fn describe_stray(path: Text) -> Text {
   "stray: {path} isn't the note of a revision of anything that {outline.file_name} lists"
 }
 
+fn describe_rivals(originals: List<Id>) -> Text {
+  labels = originals.map(id => id.label())
+  "originals: more than one folder has an original ({labels.join(", ")})"
+}
+
 // Returns nothing if the unit is complete in this language.
 pub fn blockers(material: Material, language: Text) -> List<Text> {
-  var reasons = material.strays.map(describe_stray)
+  var reasons =
+    material.strays.map(describe_stray) + material.rival_originals().map(describe_rivals)
   if choosing.choose_pair(material.history, language) is none {
     reasons.append(why_not_paired(material.history, language))
   }

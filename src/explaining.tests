@@ -72,6 +72,45 @@ test "a drawing's blocker says why it can't be shared, unless the language has i
     == "stale: ti/leaf.1 comes from am/leaf.1, which had a substantive revision in am/leaf.2"
 }
 
+fn rivals(names: Str) -> Text { "originals: more than one folder has an original ({names})" }
+
+test "an original is current, approved or not, until it has a substantive revision" {
+  expect blocked(["en/text.1 original {each("", "draft", "deleted")}"])
+    == rivals("am/text.1, en/text.1")
+  expect blocked(["en/text.1 original", "en/text.2 original minor", "en/text.3 am/text.1 minor"])
+    == rivals("am/text.1, en/text.2")
+  expect blocked([
+    "en/text.1 original",
+    each("en/text.2 am/text.1 draft", "en/text.2 original unclear", "en/text.3 am/text.1 minor"),
+  ]) == ""
+}
+
+test "a drawing for one region is usable if it names the one that it replaces" {
+  expect blocked(["ti/leaf.1 original"]) == rivals("am/leaf.1, ti/leaf.1")
+  expect blocked(["ti/leaf.1 am/leaf.1"]) == ""
+}
+
+test "rival originals come after the strays and before the other blockers, in the book's order" {
+  var material = plants([
+    "om/leaf.1 original wordless",
+    "ti/root.1 original",
+    "art/root.1 original",
+    "so/text.1 original",
+    "en/text.4 original",
+    "ti/text.1 om/text.1 draft",
+  ])
+
+  material.unit.drawings = ["root", "leaf"]
+  material.strays.push("text.2.note")
+  expect blockers(material, "ti") == [
+    describe_stray("text.2.note"),
+    rivals("am/text.1, en/text.4, so/text.1"),
+    rivals("art/root.1, ti/root.1"),
+    rivals("am/leaf.1, om/leaf.1"),
+    "unapproved: ti/text.1 isn't approved",
+  ]
+}
+
 test "what a complete unit passed over is explained" {
   expect remarks(["ti/text.2 om/text.1 minor draft"]) == "unapproved: ti/text.2 isn't approved"
   expect remarks(["am/text.2 original minor", "ti/text.2 am/text.2 minor"])

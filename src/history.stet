@@ -53,7 +53,7 @@ pub fn History.series_of(self, part: Part) -> List<Series> {
   }
 
   claim every j in 0..result.size {
-    every i in 0..j { result[i].language <= result[j].language }
+    every i in 0..j { result[i].language <= result[j].language and result[i] != result[j] }
   }
 
   @series.keys().filter(series => series.part == part).sorted_by(series => series.language)
@@ -164,6 +164,35 @@ fn History.next_substantive(self, id: Id) -> Number? {
   }
 
   none
+}
+
+// Returns the newest original that hasn't had a substantive revision.
+fn History.current_original(self, series: Series) -> Id? {
+  claim if result is some(id) { id.series == series and @is_current_original(id) }
+  claim every id: Id {
+    if id.series == series and @is_current_original(id) {
+      result is some(newest) and newest.number >= id.number
+    }
+  }
+
+  // A substantive revision of this one is a revision of all the older ones too.
+  newest = try @ids_in(series).first_where(id => @is_original(id))
+  if @next_substantive(newest) is none { newest } else { none }
+}
+
+// If more than one folder has a current original of the part, returns each one's newest, in
+// alphabetical order of folder.
+pub fn History.rival_originals(self, part: Part) -> List<Id>? {
+  claim (result is none) == @has_one_origin(part)
+
+  originals = @series_of(part).filter_map(series => @current_original(series))
+  prove if originals.size > 1 {
+    originals[0].series != originals[1].series
+      and @is_current_original(originals[0])
+      and @is_current_original(originals[1])
+  }
+
+  if originals.size > 1 { originals } else { none }
 }
 
 // Follows the sources from `start`, and reports all that's wrong along the way.
