@@ -53,7 +53,9 @@ pub fn History.series_of(self, part: Part) -> List<Series> {
   }
 
   claim every j in 0..result.size {
-    every i in 0..j { result[i].language <= result[j].language and result[i] != result[j] }
+    every i in 0..j {
+      result[i].language <= result[j].language and result[i] != result[j]
+    }
   }
 
   @series.keys().filter(series => series.part == part).sorted_by(series => series.language)

@@ -435,6 +435,30 @@ test "a translation that's wrongly called an original blocks its unit in every e
   })
 }
 
+test "an empty file blocks its edition" with scenarios {
+  with_tigrinya("", () => {
+    write_file("book/plants/ti/text.1.md", "")
+    expect run_command("book --out press") == CommandResult {
+      exit_code: 1,
+      stdout: """
+        Amharic (am): complete
+          01-plants/text.md <- am/text.1
+          01-plants/answers.md <- am/answers.1 <- am/text.1
+
+        Tigrinya (ti): blocked
+          plants
+            missing: ti/text.1 has a note, but its file is empty
+
+        Complete editions: 1 of 2
+        Staged: am
+
+        """,
+    }
+
+    expect files_in("press").all(file => file.starts_with("am/"))
+  })
+}
+
 test "a misspelled option exits with 2, and stages nothing" with scenarios {
   with_book(() => {
     outcome = run_command("book --otu press")
