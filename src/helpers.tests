@@ -36,7 +36,7 @@ pub fn history_of_rows(rows: [model.Row]) -> History {
     if not row.is_approved { line += " draft" }
     if row.is_minor { line += " minor" }
     if not row.has_words { line += " wordless" }
-    if not row.has_file { line += " deleted" }
+    if not row.has_file or row.is_empty { line += " deleted" }
     if not row.has_note { line += " unclear" }
     line
   })

@@ -459,6 +459,34 @@ test "an empty file blocks its edition" with scenarios {
   })
 }
 
+test "emptying any revision's file does what deleting it does, but for the words" with scenarios {
+  // These are sources, shared drawings, minor and substantive revisions, and one of two files.
+  path = each(
+    "am/text.1.md",
+    "am/answers.1.md",
+    "am/leaf.1.svg",
+    "am/leaf.2.svg",
+    "om/text.1.odt",
+    "om/text.2.md",
+    "om/answers.1.md",
+    "om/answers.2.md",
+    "om/answers.2.odt",
+  )
+
+  change = each("minor", "substantive")
+  with_book(() => {
+    add_revision("am/leaf.2.svg", "original", "{wordless}\nchange: {change}")
+    add_revision("om/text.2.md", "am/text.1", "approved: yes\nchange: {change}")
+    add_revision("om/answers.2.md", "am/answers.1", "approved: yes\nchange: {change}")
+    write_file("book/plants/{path}", "")
+    emptied = run_command("book --out emptied")
+    main_host().run_function(() => io.remove(system.any_path("book/plants/{path}")))
+    expect run_command("book --out deleted")
+      == CommandResult { ..emptied, stdout: emptied.stdout.replace("its file is empty", "no file") }
+    expect files_in("emptied") == files_in("deleted")
+  })
+}
+
 test "a misspelled option exits with 2, and stages nothing" with scenarios {
   with_book(() => {
     outcome = run_command("book --otu press")
@@ -603,7 +631,7 @@ fn write_unit(unit: UnitName, world: model.World) {
     ]
 
     if row.has_file {
-      write_file("book/{path}{extension_of(unit, row.name)}", path)
+      write_file("book/{path}{extension_of(unit, row.name)}", if row.is_empty { "" } else { path })
     }
 
     if row.has_note { write_file("book/{path}.note", note.join("\n")) }

@@ -11,12 +11,13 @@ pub data Row {
   is_minor: Bool = false,
   has_words: Bool = true,
   has_file: Bool = true,
+  is_empty: Bool = false,
   has_note: Bool = true,
 }
 
 pub data World { drawings: List<Part>, rows: List<Row> }
 
-pub type Mishap = draft | deleted | no_note | skips_a_number | overwrites | lost_source
+pub type Mishap = draft | deleted | emptied | no_note | skips_a_number | overwrites | lost_source
 
 // Somebody saves a revision, made from the newest one in `from`. If that's its own language, it's
 // an original, or answers that are written from the text.
@@ -80,6 +81,7 @@ pub fn World.apply(edit self, step: Step) {
     is_minor: step.is_minor,
     has_words: not (step.part.is_drawing() and step.is_wordless),
     has_file: step.mishap != :deleted,
+    is_empty: step.mishap == :emptied,
     has_note: step.mishap != :no_note,
   }
 
@@ -126,7 +128,8 @@ pub fn World.rival_originals(self) -> List<List<Name>> {
 // Returns the text, the answers and the drawings of an edition, or none if it's blocked.
 pub fn World.edition(self, language: Language) -> List<Name>? {
   if not @rival_originals().is_empty() { return none }
-  usable = @rows.filter(row => row.has_file and @good_original(row.name) is not none)
+  usable =
+    @rows.filter(row => row.has_file and not row.is_empty and @good_original(row.name) is not none)
   own = usable.map(row => row.name).filter(name => name.language == language)
   var pairs = List<(Name, Name)>()
   for text in own.filter(name => name.part is :text) {
