@@ -1,22 +1,19 @@
 # Notes
 
 ## Open questions about the spec
-Each was decided for the reading that is less likely to get a wrong page printed, unless it says
-otherwise.
-
-- **Does a substantive revision count before it's approved?** Yes. From the moment that it's in the
-  book's folder, the revisions before it and all that was made from them are out of date, even in its
-  own language. Work that shouldn't count yet has to be kept outside the folder.
-- **Do the sources of an approved translation need approval too?** Yes, all along the chain.
-- **Is a minor revision a different "source revision" when a unit is paired with its answers?** Yes.
-  Both chains have to end at the very same revision of the original text.
+- **Does an empty file with no note count as a revision?** Yes. Treating it as deleted would hide a
+  failed copy of what may be a substantive revision, against rule 2. So it's unclear, like any file with
+  no note.
+- **Does an empty file make a revision unclear if it has another file?** No. The empty one counts as
+  deleted, so the note is taken to be for the other, which can be staged.
 
 ## Rules that must always hold
 1. Nothing is staged unless it's approved, along with everything that it was made from.
 2. Nothing is staged once it, or any source along its chain, has had a substantive revision. A
    revision whose note is missing or unclear counts as substantive.
 3. An edition never has words in another language. Only drawings without words are shared.
-4. A unit and its answers always come from the same revision of the original text.
+4. A unit and its answers always come from the same revision of the original text. Even a minor
+   revision is a different one.
 5. An edition is staged whole or not at all: every unit, with its text, answers and drawings.
 6. A preview changes nothing, and staging never changes or removes a file that was already there.
 7. Nothing is staged from a book that has an unlisted folder.
@@ -24,6 +21,8 @@ otherwise.
 9. In all complete editions, each text or drawing goes back to the same folder's original.
 
 ## Other rules
+- A substantive revision counts from the moment that it's in the book's folder, approved or not. The
+  revisions before it and all that was made from them are then out of date, even in its own language.
 - The newest usable text that has usable answers is chosen, and then the newest of those answers. The
   preview says why a newer revision was passed over.
 - A language's own drawing comes before a shared one. Among shared ones, the first language in

@@ -38,8 +38,11 @@ fn describe(history: History, chain: [Id], flaw: Flaw) -> Text {
 fn why_unusable(history: History, id: Id) -> List<Text> {
   traced = history.trace(id)
   var reasons = traced.flaws.map(flaw => describe(history, traced.chain, flaw))
-  if history.get(id) is some(:noted(_, none)) {
-    reasons.push("missing: {id.label()} has a note, but no file")
+  match history.get(id) {
+    some(:noted(_, :deleted)) => reasons.push("missing: {id.label()} has a note, but no file")
+    some(:noted(_, :empty)) =>
+      reasons.push("missing: {id.label()} has a note, but its file is empty")
+    else => {}
   }
 
   reasons

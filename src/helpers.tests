@@ -1,4 +1,4 @@
-import ./history { History }
+import ./history { File, History }
 import ./model
 import ./notes { Note }
 import ./revisions { Id }
@@ -7,8 +7,8 @@ pub fn id(name: Str) -> Id {
   (revisions.parse_name(name) else panic("{name} isn't a revision")).0
 }
 
-// Each line is a revision, its source, and any of the words draft, minor, wordless, deleted and
-// unclear, as in "om/text.2 am/text.1 minor".
+// Each line is a revision, its source, and any of the words draft, minor, wordless, deleted,
+// empty and unclear, as in "om/text.2 am/text.1 minor".
 pub fn history_of(lines: [Str]) -> History {
   var made = History {}
   for line in lines {
@@ -20,7 +20,9 @@ pub fn history_of(lines: [Str]) -> History {
       has_words: not words.has("wordless"),
     }
 
-    file: Text? = if words.has("deleted") { none } else { "{words[0]}.md" }
+    var file = File.kept("{words[0]}.md")
+    if words.has("deleted") { file = :deleted }
+    if words.has("empty") { file = :empty }
     made.put(
       id(words[0]),
       if words.has("unclear") { :unclear("has no note") } else { :noted(note, file) },
@@ -36,7 +38,8 @@ pub fn history_of_rows(rows: [model.Row]) -> History {
     if not row.is_approved { line += " draft" }
     if row.is_minor { line += " minor" }
     if not row.has_words { line += " wordless" }
-    if not row.has_file or row.is_empty { line += " deleted" }
+    if not row.has_file { line += " deleted" }
+    if row.is_empty { line += " empty" }
     if not row.has_note { line += " unclear" }
     line
   })

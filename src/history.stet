@@ -2,9 +2,12 @@
 import ./notes { Note }
 import ./revisions { Id, Number, Part, Series }
 
+// `path` is in the unit's folder.
+pub type File = kept(path: Text) | deleted | empty
+
 pub type Revision =
-  | noted(Note, file: Text?)  // A note still records its revision after the file is deleted.
-  | unclear(problem: Text)    // It exists, but can't be trusted. `problem` is like "has no note".
+  | noted(Note, file: File)  // A note still records its revision after the file is deleted.
+  | unclear(problem: Text)   // It exists, but can't be trusted. `problem` is like "has no note".
 
 pub data History { series: Map<Series, Map<Number, Revision>> = Map() }
 

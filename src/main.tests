@@ -104,7 +104,7 @@ test "what was passed over in a later unit is shown under that unit" with scenar
       ("text.2", "source: original\napproved: no\nchange: minor"),
       ("answers.1", "source: am/text.1\napproved: yes"),
     ] {
-      write_file("book/water/am/{name}.md", "")
+      write_file("book/water/am/{name}.md", name)
       write_file("book/water/am/{name}.note", note)
     }
 
@@ -484,6 +484,15 @@ test "emptying any revision's file does what deleting it does, but for the words
     expect run_command("book --out deleted")
       == CommandResult { ..emptied, stdout: emptied.stdout.replace("its file is empty", "no file") }
     expect files_in("emptied") == files_in("deleted")
+  })
+}
+
+test "an empty file with no note still counts as a substantive revision" with scenarios {
+  with_tigrinya("", () => {
+    write_file("book/plants/am/text.2.md", "")
+    outcome = run_command("book --out press")
+    expect outcome.exit_code == 1 and files_in("press").is_empty()
+    expect outcome.stdout.contains("which was revised in am/text.2, which has no note\n")
   })
 }
 

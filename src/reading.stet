@@ -41,7 +41,7 @@ spec fn is_named_for(path: Str, id: Id) -> Bool {
 // for it too.
 spec fn was_read_as(id: Id, revision: Revision) -> Bool {
   if revision is :noted(note, file) {
-    (if file is some(path) { is_named_for(path, id) and not path.ends_with(notes.suffix) })
+    (if file is :kept(path) { is_named_for(path, id) and not path.ends_with(notes.suffix) })
       and any io.Folder.read(_, path, _) returned contents {
         is_named_for(path, id)
           and path.ends_with(notes.suffix)
@@ -50,16 +50,27 @@ spec fn was_read_as(id: Id, revision: Revision) -> Bool {
   }
 }
 
+// If the revision has a file that could be staged, that was listed as having something in it.
+spec fn has_no_empty_file(revision: Revision, entries: [io.Entry]) -> Bool {
+  if revision is :noted(_, :kept(path)) {
+    any entry in entries { entry.name == path and entry.stat.size > 0 }
+  }
+}
+
 // `entries` are all those that are named for this revision.
 fn read_revision(folder: io.Folder, id: Id, entries: [io.Entry]) -> Revision {
   proved require every entry in entries { is_named_for(entry.name, id) }
-  claim if succeeds { was_read_as(id, result) }
+  claim if succeeds {
+    was_read_as(id, result) and has_no_empty_file(result, entries)
+  }
 
   if entries.first_where(entry => entry.stat.kind is not :file) is some(odd) {
     return :unclear("has something that isn't a plain file ({odd.name})")
   }
 
-  files = entries.filter(entry => not is_note(entry)).map(entry => entry.name)
+  // An empty file counts as deleted. But with no note, it still shows that there's a revision.
+  all_files = entries.filter(entry => not is_note(entry))
+  files = all_files.filter(entry => entry.stat.size > 0).map(entry => entry.name)
   note_files = entries.filter(is_note).map(entry => entry.name)
   if files.size > 1 {
     return :unclear("has more than one file ({files.join(", ")})")
@@ -79,7 +90,8 @@ fn read_revision(folder: io.Folder, id: Id, entries: [io.Entry]) -> Revision {
     return :unclear("has a mistake in its note ({mistake.describe()})")
   }
 
-  :noted(note, files.first())
+  if files.first() is some(path) { return :noted(note, :kept(path)) }
+  :noted(note, if all_files.is_empty() { :deleted } else { :empty })
 }
 
 // Lists what's in the unit's folder and in its languages' folders, apart from those folders. A
@@ -118,6 +130,14 @@ fn read_material(book: io.Folder, unit: Unit, edit ignored: List<Text>) -> Mater
     }
   }
 
+  claim if succeeds {
+    every id: Id {
+      if result.history.get(id) is some(revision) {
+        any list_unit(_) returned found { has_no_empty_file(revision, found) }
+      }
+    }
+  }
+
   // Nothing that's found in the folder is overlooked, if it could make something stale.
   claim if succeeds {
     result.unit == unit and every list_unit(_) returned found {
@@ -140,7 +160,7 @@ fn read_material(book: io.Folder, unit: Unit, edit ignored: List<Text>) -> Mater
     }
 
     invariant every id, entries in by_revision {
-      every found in entries { is_named_for(found.name, id) }
+      every found in entries { is_named_for(found.name, id) and listing.has(found) }
     }
 
     if revision_at(unit, entry.name) is some(id) {
@@ -158,7 +178,9 @@ fn read_material(book: io.Folder, unit: Unit, edit ignored: List<Text>) -> Mater
     }
 
     invariant every done: Id {
-      if material.history.get(done) is some(revision) { was_read_as(done, revision) }
+      if material.history.get(done) is some(revision) {
+        was_read_as(done, revision) and has_no_empty_file(revision, listing)
+      }
     }
 
     material.history.put(id, read_revision(folder, id, entries))

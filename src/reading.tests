@@ -9,7 +9,7 @@ fn disk_with_book() -> FakeDisk {
   var disk = FakeDisk.new()
   listed = "edition: am\nunit: plants\ndrawing: leaf\nunit: water\nfolder: new\nskip: soil"
   disk.files["book/book.txt"] = copy listed.bytes
-  disk.files["book/plants/am/text.1.md"] = []
+  disk.files["book/plants/am/text.1.md"] = copy "Plants need light.".bytes
   disk.files["book/plants/am/text.1.note"] = copy "source: original\napproved: yes".bytes
   disk
 }
@@ -21,18 +21,27 @@ fn surveyed() -> Survey { survey(io.Folder.open_to_read("book")) }
 fn revision(name: Str) -> Revision? { surveyed().book.materials[0].history.get(id(name)) }
 
 test "a file is matched with its note, and a unit with no folder has no revisions" {
-  expect revision("am/text.1") == :noted(approved, "am/text.1.md")
+  expect revision("am/text.1") == :noted(approved, :kept("am/text.1.md"))
   expect surveyed().book.materials[1].history.series.is_empty()
   expect surveyed().ignored.is_empty()
 }
 
 test "a note outlives its file" {
   io.remove("book/plants/am/text.1.md")
-  expect revision("am/text.1") == :noted(approved, none)
+  expect revision("am/text.1") == :noted(approved, :deleted)
+}
+
+test "an empty file is never a revision's file, but one byte is enough" {
+  io.save("book/plants/am/text.1.md", "")
+  expect revision("am/text.1") == :noted(approved, :empty)
+  io.save("book/plants/am/text.1.odt", "")
+  expect revision("am/text.1") == :noted(approved, :empty)
+  io.save("book/plants/am/text.1.odt", "\n")
+  expect revision("am/text.1") == :noted(approved, :kept("am/text.1.odt"))
 }
 
 test "a revision is unclear without one good note" {
-  io.save("book/plants/am/text.2.md", "")
+  io.save("book/plants/am/text.2.md", each("", "Plants need water."))
   expect revision("am/text.2") == :unclear("has no note")
   io.save("book/plants/am/text.2.note", "approved: maybe")
   expect revision("am/text.2")
@@ -43,7 +52,7 @@ test "a revision is unclear without one good note" {
 }
 
 test "an approval isn't guessed to be for one of two files" {
-  io.save("book/plants/am/text.01.odt", "")
+  io.save("book/plants/am/text.01.odt", "Plants need water.")
   expect revision("am/text.1") == :unclear("has more than one file (am/text.01.odt, am/text.1.md)")
 }
 
@@ -68,7 +77,7 @@ test "a note with an altered ending is still a stray if it fits nothing" {
 test "a file isn't a note just because that word is in its path" {
   io.rename("book/plants/am/text.1.md", "book/plants/am/text.1.notebook")
   Fs.files["book/plants/{each("note", "am/note.md", "am/footnote.md")}"] = []
-  expect revision("am/text.1") == :noted(approved, "am/text.1.notebook")
+  expect revision("am/text.1") == :noted(approved, :kept("am/text.1.notebook"))
   expect surveyed().book.materials[0].strays.is_empty()
   Fs.files["book/plants/my.note.files/a.md"] = []
   expect surveyed() fails Refusal { misfiled: [:folder("plants/my.note.files")] }
