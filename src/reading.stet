@@ -189,7 +189,43 @@ fn read_material(book: io.Folder, unit: Unit, edit ignored: List<Text>) -> Mater
   material
 }
 
+// No name in a listing has a slash, but the prover has to be told.
+spec fn is_visible_folder(entry: io.Entry) -> Bool {
+  entry.stat.kind is :folder and not entry.name.starts_with(".") and not entry.name.has('/')
+}
+
+// The unit's folder was listed, and each folder in it was an edition's or had a `folder:` line.
+spec fn had_only_listed_folders(listed: Outline, unit: Str) -> Bool {
+  any io.Folder.list(_, path) returned entries {
+    path == unit and every entry in entries {
+      if is_visible_folder(entry) {
+        listed.folders.has(entry.name)
+          or any language in listed.languages { language.code == entry.name }
+      }
+    }
+  }
+}
+
+// A folder beside book.txt is such a unit's, or else it's skipped.
+spec fn is_in_place(listed: Outline, entry: io.Entry) -> Bool {
+  if is_visible_folder(entry) {
+    if listed.units.any(unit => unit.name == entry.name) {
+      had_only_listed_folders(listed, entry.name)
+    } else {
+      listed.skipped.has(entry.name)
+    }
+  }
+}
+
+spec fn had_nothing_unlisted(listed: Outline) -> Bool {
+  any io.Folder.list(_, path) returned entries {
+    path == "" and every entry in entries { is_in_place(listed, entry) }
+  }
+}
+
 fn unlisted_in_unit(book: io.Folder, listed: Outline, unit: Str) -> List<Misfiled> {
+  claim if succeeds and result.is_empty() { had_only_listed_folders(listed, unit) }
+
   book.list(unit)
     .filter(entry => entry.stat.kind is :folder and not is_hidden(entry.name))
     .filter(entry => not listed.has_edition(entry.name) and not listed.folders.has(entry.name))
@@ -198,15 +234,23 @@ fn unlisted_in_unit(book: io.Folder, listed: Outline, unit: Str) -> List<Misfile
 
 // Fails with all that's misfiled, or else returns the names beside book.txt that are ignored.
 fn check_folders(book: io.Folder, listed: Outline) -> List<Text> {
+  claim if succeeds { had_nothing_unlisted(listed) }
+
   var ignored = List<Text>(), misfiled = List<Misfiled>()
-  for entry in book.list() {
-    if is_hidden(entry.name) or entry.name == outline.file_name { continue }
+  entries = book.list()
+  for at, entry in entries {
+    invariant if misfiled.is_empty() {
+      every i in 0..at { is_in_place(listed, entries[i]) }
+    }
+
+    if is_hidden(entry.name) { continue }
     match entry.stat.kind {
       :folder if listed.has_unit(entry.name) =>
         misfiled.append(unlisted_in_unit(book, listed, entry.name))
       :folder if not listed.skipped.has(entry.name) => misfiled.push(:folder(entry.name))
       :folder | :link => ignored.push(entry.name)
       _ if is_note(entry) => misfiled.push(:note(entry.name))
+      _ if entry.name == outline.file_name => {}
       else => ignored.push(entry.name)
     }
   }
@@ -230,6 +274,10 @@ pub fn survey(folder: io.Folder) -> Survey {
         and result.book.materials.size == listed.units.size
         and every at, unit in listed.units { result.book.materials[at].unit == unit }
     }
+  }
+
+  claim if succeeds {
+    any outline.parse(_) returned listed { had_nothing_unlisted(listed) }
   }
 
   claim if succeeds { result.book.is_well_named() }
