@@ -1,5 +1,5 @@
 // Chooses the files that make up one unit in one language.
-import ./history { History }
+import ./history { History, keeps_its_part }
 import ./revisions { Id, Series }
 
 // A revision that may be staged. `file` is its path in the unit's folder, and `chain` leads from
@@ -161,10 +161,23 @@ spec fn is_shareable(history: History, pick: Pick) -> Bool {
 }
 
 // If two editions' files come from different revisions of one original, then all the revisions
-// between those were minor. This says nothing of editions whose notes lead to different originals.
+// between those were minor.
 pub proof fn editions_agree(history: History, first: Pick, second: Pick, between: Int) {
   require is_usable(history, first), is_usable(history, second)
   require first.original.series == second.original.series
   require first.original.number < between <= second.original.number
   claim history.note_of(first.original.series, between) is some(note) and note.is_minor
+}
+
+// Usable files of one part all go back to the one folder that has its original.
+pub proof fn origins_agree(history: History, first: Pick, second: Pick) {
+  require history.has_fair_sources(), history.has_one_origin(first.id.series.part)
+  require is_usable(history, first), is_usable(history, second)
+  require first.id.series.part is not :answers, first.id.series.part == second.id.series.part
+  claim first.original.series == second.original.series
+
+  keeps_its_part(history, first.chain, first.chain.size - 1)
+  keeps_its_part(history, second.chain, second.chain.size - 1)
+  prove history.is_current_original(first.original)
+  prove history.is_current_original(second.original)
 }

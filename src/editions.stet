@@ -74,6 +74,10 @@ pub spec fn Book.is_well_named(self) -> Bool {
     and every material in @materials { material.unit.is_well_named() }
 }
 
+pub spec fn Book.has_fair_sources(self) -> Bool {
+  every material in @materials { material.history.has_fair_sources() }
+}
+
 pub spec fn Book.is_ready_in(self, language: Language) -> Bool {
   every material in @materials { can_be_completed(material, language.code) }
 }
@@ -127,4 +131,26 @@ pub fn assemble_complete(book: Book) -> List<Edition> {
   claim book.yields(result)
 
   book.languages.filter_map(language => assemble(book, language))
+}
+
+// In any two complete editions, each of a unit's files goes back to the same folder's original.
+pub proof fn editions_share_originals(
+  book: Book,
+  first: Edition,
+  second: Edition,
+  unit: Int,
+  file: Int,
+) {
+  require book.has_fair_sources(), book.has_edition(first), book.has_edition(second)
+  require 0 <= unit < book.materials.size, 0 <= file < first.chapters[unit].files().size
+  claim first.chapters[unit].files()[file].original.series
+    == second.chapters[unit].files()[file].original.series
+
+  history = book.materials[unit].history
+  one = first.chapters[unit]
+  other = second.chapters[unit]
+  choosing.origins_agree(history, one.pair.text, other.pair.text)
+  if file >= 2 {
+    choosing.origins_agree(history, one.drawings[file - 2], other.drawings[file - 2])
+  }
 }

@@ -144,6 +144,26 @@ pub spec fn History.is_sound(self, chain: [Id]) -> Bool {
   chain.size > 0 and every at in 0..chain.size { @is_sound_link(chain[at], chain.get(at + 1)) }
 }
 
+pub spec fn History.has_fair_sources(self) -> Bool {
+  every id: Id {
+    if @get(id) is some(:noted(note, _)) { notes.is_fair_source(id.series.part, note.source) }
+  }
+}
+
+// A text only comes from texts, and a drawing from the same drawing.
+pub proof fn keeps_its_part(history: History, chain: [Id], at: Int) {
+  require history.has_fair_sources(), history.is_sound(chain), 0 <= at < chain.size
+  require chain[0].series.part is not :answers
+  claim chain[at].series.part == chain[0].series.part
+  decreases at
+
+  if at > 0 {
+    keeps_its_part(history, chain, at - 1)
+    prove history.is_sound_link(chain[at - 1], chain.get(at))
+    prove history.get(chain[at - 1]) is some(:noted(note, _)) and note.source == chain[at]
+  }
+}
+
 // A chain that came back to a revision would go round for ever, and never reach an original.
 proof fn never_repeats(history: History, chain: [Id], first: Int, second: Int) {
   require history.is_sound(chain), 0 <= first < second < chain.size

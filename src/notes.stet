@@ -33,7 +33,7 @@ pub spec fn is_read_from(note: Note, contents: [u8]) -> Bool {
 }
 
 // Answers always lead back to a text, and nothing else is made from another part.
-spec fn is_fair_source(part: Part, source: Id?) -> Bool {
+pub spec fn is_fair_source(part: Part, source: Id?) -> Bool {
   id = source else return part is not :answers
   if part is :answers { id.series.part is :answers | :text } else { id.series.part == part }
 }

@@ -38,10 +38,11 @@ spec fn is_named_for(path: Str, id: Id) -> Bool {
 }
 
 // If the revision has a note, it was read from a note that's named for it, and its file is named
-// for it too.
+// for it too. Its source is one that its part can come from.
 spec fn was_read_as(id: Id, revision: Revision) -> Bool {
   if revision is :noted(note, file) {
     (if file is :kept(path) { is_named_for(path, id) and not path.ends_with(notes.suffix) })
+      and notes.is_fair_source(id.series.part, note.source)
       and any io.Folder.read(_, path, _) returned contents {
         is_named_for(path, id)
           and path.ends_with(notes.suffix)
@@ -280,7 +281,10 @@ pub fn survey(folder: io.Folder) -> Survey {
     any outline.parse(_) returned listed { had_nothing_unlisted(listed) }
   }
 
-  claim if succeeds { result.book.is_well_named() }
+  claim if succeeds {
+    result.book.is_well_named() and result.book.has_fair_sources()
+  }
+
   claim if succeeds {
     every material in result.book.materials { was_surveyed(material) }
   }
