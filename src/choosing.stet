@@ -176,8 +176,7 @@ pub proof fn origins_agree(history: History, first: Pick, second: Pick) {
   require first.id.series.part is not :answers, first.id.series.part == second.id.series.part
   claim first.original.series == second.original.series
 
+  // Both chains end at a current original of that same part.
   keeps_its_part(history, first.chain, first.chain.size - 1)
   keeps_its_part(history, second.chain, second.chain.size - 1)
-  prove history.is_current_original(first.original)
-  prove history.is_current_original(second.original)
 }

@@ -157,11 +157,7 @@ pub proof fn keeps_its_part(history: History, chain: [Id], at: Int) {
   claim chain[at].series.part == chain[0].series.part
   decreases at
 
-  if at > 0 {
-    keeps_its_part(history, chain, at - 1)
-    prove history.is_sound_link(chain[at - 1], chain.get(at))
-    prove history.get(chain[at - 1]) is some(:noted(note, _)) and note.source == chain[at]
-  }
+  if at > 0 { keeps_its_part(history, chain, at - 1) }
 }
 
 // A chain that came back to a revision would go round for ever, and never reach an original.
