@@ -43,3 +43,13 @@ assert len(list(Path("press").glob("*/*/*"))) == len(LANGUAGES) * len(UNITS) * l
 assert Path("press/l5/001-u0/text.txt").read_text() == f"book/u0/l5 text {LONG_HISTORY}"
 assert Path("press/l5/120-u119/answers.txt").read_text() == "book/u119/l5 answers 2"
 assert filecmp.cmp("book/u1/l5/d1.2.txt", "press/l5/002-u1/d1.txt", shallow=False)
+
+# However many folders are unlisted, each is named.
+unlisted = [f"{unit}/x{n}" for unit in UNITS for n in range(20)]
+for path in unlisted:
+    Path("book", path).mkdir()
+
+refusal = subprocess.run([os.environ["PROGRAM"], "book", "--out", "later"], capture_output=True, text=True)
+
+assert refusal.returncode == 2 and refusal.stdout == "" and not Path("later").exists()
+assert sorted(line.split()[1] for line in refusal.stderr.splitlines()) == sorted(unlisted)
