@@ -6,6 +6,9 @@
   no note.
 - **Does an empty file make a revision unclear if it has another file?** No. The empty one counts as
   deleted, so the note is taken to be for the other, which can be staged.
+- **Is an original still current once a later revision is unclear, or its number was skipped?** No, since
+  those count as substantive. So while `am/text.2` has no note, a false original in `ti` has no rival, and
+  Tigrinya can be complete. The alternative is to let an unclear revision count as an original.
 
 ## Rules that must always hold
 1. Nothing is staged unless it's approved, along with everything that it was made from.
@@ -42,6 +45,7 @@
 - A name that counts as a note gets the book refused if it's beside book.txt, unless it's hidden or a
   link. Each path that's refused gets a line of its own.
 - A name has only letters (in any script), digits, `-` and `_`, and upper and lower case differ.
+- Alphabetical order goes by character code, so `Zu` comes before `am`.
 - A file that the disk won't let the command read ends the run, and nothing is staged.
 - If no edition is complete, the `--out` folder isn't made.
 - An empty `--out` folder has to be given by its own name, and not as `.` or by a link.
