@@ -1,14 +1,11 @@
 # Notes
 
 ## Open questions about the spec
-- **Does an empty file with no note count as a revision?** Yes. Treating it as deleted would hide a
-  failed copy of what may be a substantive revision, against rule 2. So it's unclear, like any file with
-  no note.
-- **Does an empty file make a revision unclear if it has another file?** No. The empty one counts as
-  deleted, so the note is taken to be for the other, which can be staged.
-- **Is an original still current once a later revision is unclear, or its number was skipped?** No, since
-  those count as substantive. So while `am/text.2` has no note, a false original in `ti` has no rival, and
-  Tigrinya can be complete. The alternative is to let an unclear revision count as an original.
+- **Is a revision edited if it now has two files?** Only if neither has the recorded bytes. It's unclear
+  either way, and that's reported too.
+- **What about a hidden folder or a link beside the staged editions?** Both are ignored, like loose
+  files. So an edition whose folder was replaced by a link is `not staged`, and doesn't change the exit
+  code. The alternative is to refuse such a link.
 
 ## Rules that must always hold
 1. Nothing is staged unless it's approved, along with everything that it was made from.
@@ -22,6 +19,10 @@
 7. Nothing is staged from a book that has an unlisted folder.
 8. No edition is given another folder's bare drawing while any folder's newest version of it has labels.
 9. In all complete editions, each text or drawing goes back to the same folder's original.
+10. An edition is called fit to print only if it's whole, is byte for byte what was staged, and its
+    revisions meet every rule for staging today, except that their files may be gone from the book.
+11. A folder just staged from an unchanged book is fit to print, with no findings.
+12. A check changes nothing.
 
 ## Other rules
 - A substantive revision counts from the moment that it's in the book's folder, approved or not. The
@@ -30,7 +31,11 @@
   preview says why a newer revision was passed over.
 - A language's own drawing comes before a shared one. Among shared ones, the first language in
   alphabetical order wins, and then its newest revision.
-- A revision number that's skipped counts as a substantive revision of those before it.
+- A revision number that's skipped counts as a substantive revision of those before it. But for the rule
+  against two originals alone, an original stays current until a later revision has a clear note and is
+  substantive.
+- An empty file with no note is still a revision, and is unclear. An empty file beside a full one for the
+  same revision counts as deleted, so the full one can be staged.
 - A revision with two files, two notes, no note, a mistake in its note, or a link in place of a file is
   unclear. It blocks only what depends on it, or on the revisions before it.
 - A name such as `text.1.note.bak` or `text.1.NOTE` counts as a note, and never as the revision's file.
@@ -46,8 +51,17 @@
   link. Each path that's refused gets a line of its own.
 - A name has only letters (in any script), digits, `-` and `_`, and upper and lower case differ.
 - Alphabetical order goes by character code, so `Zu` comes before `am`.
-- A file that the disk won't let the command read ends the run, and nothing is staged.
+- A file that the disk won't let the command read ends the run, and nothing is staged or reported.
+  Staging reads the files of the sources too, for the record. A check doesn't read an extra file.
 - If no edition is complete, the `--out` folder isn't made.
 - An empty `--out` folder has to be given by its own name, and not as `.` or by a link.
 - A run that's killed may leave a folder `.partial-tree-of-NAME` beside `--out`. The next run that stages
   there removes it.
+- A record is damaged if any byte of it differs from what staging wrote, even a line ending, or if it
+  isn't a plain file. Each folder that a check refuses gets a line of its own.
+- A revision that's now unclear is still compared with the record, so it can be `edited` as well.
+- A shared drawing's own revision prevents sharing once it has words or is unclear, even if it isn't its
+  folder's newest.
+- A pipe or a device in an edition's folder is `extra`, and an empty folder isn't. If a link stands in
+  for a unit's folder, the link is `extra` and the unit's files are `missing`.
+- Where `extra` shares a path with `added`, `stray` or `originals`, it comes first.
