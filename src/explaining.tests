@@ -79,10 +79,17 @@ test "an original is current, approved or not, until it has a substantive revisi
     == rivals("am/text.1, en/text.1")
   expect blocked(["en/text.1 original", "en/text.2 original minor", "en/text.3 am/text.1 minor"])
     == rivals("am/text.1, en/text.2")
-  expect blocked([
+  expect blocked(["en/text.1 original", "en/text.2 am/text.1 draft"]) == ""
+}
+
+test "an unclear or skipped revision doesn't free a rival, but a clear one after it does" {
+  lines: List<Str> = [
     "en/text.1 original",
-    each("en/text.2 am/text.1 draft", "en/text.2 original unclear", "en/text.3 am/text.1 minor"),
-  ]) == ""
+    each("en/text.2 original unclear", "en/text.3 am/text.1 minor"),
+  ]
+
+  expect blocked(lines) == rivals("am/text.1, en/text.1")
+  expect blocked(lines + ["en/text.4 am/text.1"]) == ""
 }
 
 test "a drawing for one region is usable if it names the one that it replaces" {

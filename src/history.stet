@@ -68,6 +68,10 @@ pub fn History.is_original(self, id: Id) -> Bool {
   @get(id) is some(:noted(note, _)) and note.source is none
 }
 
+fn History.is_substantive(self, id: Id) -> Bool {
+  @get(id) is some(:noted(note, _)) and not note.is_minor
+}
+
 pub fn History.is_wordless(self, id: Id) -> Bool {
   @get(id) is some(:noted(note, _)) and not note.has_words
 }
@@ -114,8 +118,13 @@ pub spec fn History.is_bare_everywhere(self, part: Part) -> Bool {
   }
 }
 
+// It's an original, and no later revision has a note that makes it substantive.
 pub spec fn History.is_current_original(self, id: Id) -> Bool {
-  @note_of(id.series, id.number) is some(note) and note.source is none and @is_up_to_date(id)
+  @note_of(id.series, id.number) is some(note) and note.source is none and every later: Id {
+    if later.series == id.series and later.number > id.number {
+      if @note_of(later.series, later.number) is some(later_note) { later_note.is_minor }
+    }
+  }
 }
 
 // The part has a current original in one folder at most.
@@ -187,7 +196,8 @@ fn History.next_substantive(self, id: Id) -> Number? {
   none
 }
 
-// Returns the newest original that hasn't had a substantive revision.
+// Returns the newest original that isn't known to have had a substantive revision. One that's
+// unclear or skipped may be an original itself, so it doesn't free a rival.
 fn History.current_original(self, series: Series) -> Id? {
   claim if result is some(id) { id.series == series and @is_current_original(id) }
   claim every id: Id {
@@ -196,9 +206,9 @@ fn History.current_original(self, series: Series) -> Id? {
     }
   }
 
-  // A substantive revision of this one is a revision of all the older ones too.
-  newest = try @ids_in(series).first_where(id => @is_original(id))
-  if @next_substantive(newest) is none { newest } else { none }
+  // A substantive revision is a revision of all the older ones.
+  newest = try @ids_in(series).first_where(id => @is_original(id) or @is_substantive(id))
+  if @is_original(newest) { newest } else { none }
 }
 
 // If more than one folder has a current original of the part, returns each one's newest, in

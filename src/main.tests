@@ -435,6 +435,32 @@ test "a translation that's wrongly called an original blocks its unit in every e
   })
 }
 
+test "a false original keeps its rival while the true one's next revision has no note"
+    with scenarios {
+  with_tigrinya("", () => {
+    write_file("book/plants/am/text.2.md", "am/text.2.md")
+    add_revision("ti/text.1.md", "original")
+    add_revision("ti/answers.1.md", "ti/text.1")
+    expect run_command("book") == CommandResult {
+      exit_code: 1,
+      stdout: """
+        Amharic (am): blocked
+          plants
+            originals: more than one folder has an original (am/text.1, ti/text.1)
+            unclear: am/text.2 has no note
+            maybe stale: am/answers.1 comes from am/text.1, which was revised in am/text.2, which has no note
+
+        Tigrinya (ti): blocked
+          plants
+            originals: more than one folder has an original (am/text.1, ti/text.1)
+
+        Complete editions: 0 of 2
+
+        """,
+    }
+  })
+}
+
 test "an empty file blocks its edition" with scenarios {
   with_tigrinya("", () => {
     write_file("book/plants/ti/text.1.md", "")

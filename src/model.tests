@@ -101,6 +101,16 @@ fn World.is_revised(self, name: Name) -> Bool {
   false
 }
 
+fn World.is_clearly_revised(self, name: Name) -> Bool {
+  @rows.any(row => {
+    row.name.language == name.language
+      and row.name.part == name.part
+      and row.name.number > name.number
+      and row.has_note
+      and not row.is_minor
+  })
+}
+
 // Returns the original, if everything from `name` back to it is approved and hasn't been revised.
 pub fn World.good_original(self, name: Name, depth: Int = 0) -> Name? {
   row = try @noted(name)
@@ -111,7 +121,7 @@ pub fn World.good_original(self, name: Name, depth: Int = 0) -> Name? {
 // For each part that has current originals in several languages, returns each one's newest.
 pub fn World.rival_originals(self) -> List<List<Name>> {
   current = @rows
-    .filter(row => row.has_note and row.source is none and not @is_revised(row.name))
+    .filter(row => row.has_note and row.source is none and not @is_clearly_revised(row.name))
     .map(row => row.name)
 
   by_part = @parts().map(part => {
