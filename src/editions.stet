@@ -102,6 +102,11 @@ pub fn Material.rival_originals(self) -> List<List<Id>> {
   parts.filter_map(part => @history.rival_originals(part))
 }
 
+// Where the revision's file is in the book's folder, unless it's deleted or empty.
+pub fn Material.paths_of(self, id: Id) -> List<Text> {
+  if @history.get(id) is some(:noted(_, :kept(file))) { ["{@unit.name}/{file}"] } else { [] }
+}
+
 pub fn make_chapter(material: Material, language: Text) -> Chapter? {
   claim if result is some(chapter) { is_complete(material, language, chapter) }
   claim if result is some(chapter) { is_best(material, language, chapter) }

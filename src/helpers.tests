@@ -1,3 +1,5 @@
+import codec
+import sha256
 import ./history { File, History }
 import ./model
 import ./notes { Note }
@@ -46,3 +48,8 @@ pub fn history_of_rows(rows: [model.Row]) -> History {
 
   history_of(lines.map(line => line[..]))
 }
+
+pub fn digest_of(contents: Str) -> Text { codec.hex(sha256.sha256(contents)) }
+
+// Ends the text of a record.
+pub fn with_checksum(body: Str) -> Text { "{body}checksum: {digest_of(body)}\n" }

@@ -39,7 +39,7 @@ fn run(options: Options) -> Bool {
     last reading.survey returned found and identical(found, shown) and found.book.yields(previewed)
   }
 
-  claim before staging.stage(_, staged, _) {
+  claim before staging.stage(_, _, staged, _) {
     last reading.survey returned found and found.book.yields(staged)
   }
 
@@ -66,7 +66,7 @@ fn run(options: Options) -> Bool {
       print("Nothing was staged.\n")
     } else {
       proof layout.names_carry_over(survey.book, complete)
-      staging.stage(folder, complete, out.path())
+      staging.stage(folder, survey.book, complete, out.path())
       print("Staged: {complete.map(edition => edition.language.code).join(", ")}\n")
     }
   }

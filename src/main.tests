@@ -2,6 +2,7 @@
 import file_details
 import io
 import server/scenarios { CommandResult, main_host, run_command, write_file }
+import ./helpers { digest_of, with_checksum }
 import ./model
 
 const wordless = "approved: yes\nwords: no"
@@ -347,7 +348,7 @@ test "a bare drawing isn't shared while another folder has it with labels" with 
         """,
     }
 
-    expect files_in("press") == staged_amharic
+    expect files_in("press") == staged_amharic("am/leaf.1.svg art/leaf.1.svg")
   })
 }
 
@@ -552,11 +553,34 @@ fn files_in(folder: Str) -> List<Text> {
     .sorted()
 }
 
-const staged_amharic: List<Text> = [
-  "am/01-plants/answers.md = am/answers.1.md",
-  "am/01-plants/leaf.svg = am/leaf.1.svg",
-  "am/01-plants/text.md = am/text.1.md",
-]
+// A record as `files_in` shows it. Each line has a staged file, and then the files along its chain.
+fn record_of(code: Str, lines: [Str]) -> Text {
+  var body = "edition: {code}\n\n"
+  for line in lines {
+    words = line.words().list()
+    body += "file: 01-plants/{words[0]}\n"
+    for file in words[1..] {
+      body += "revision: {file.cut_last('.').0} {digest_of(file)}\n"
+    }
+
+    body += "\n"
+  }
+
+  "{code}/record.txt = {with_checksum(body)}"
+}
+
+fn staged_amharic(leaf_chain: Str = "am/leaf.1.svg") -> List<Text> {
+  [
+    "am/01-plants/answers.md = am/answers.1.md",
+    "am/01-plants/leaf.svg = am/leaf.1.svg",
+    "am/01-plants/text.md = am/text.1.md",
+    record_of("am", [
+      "text.md am/text.1.md",
+      "answers.md am/answers.1.md am/text.1.md",
+      "leaf.svg {leaf_chain}",
+    ]),
+  ]
+}
 
 test "the complete editions are copied after the preview, and the book is left alone"
     with scenarios {
@@ -565,10 +589,15 @@ test "the complete editions are copied after the preview, and the book is left a
     expect run_command("book --out press")
       == CommandResult { stdout: run_command("book").stdout + "Staged: am, om\n" }
     expect files_in("press")
-      == staged_amharic + [
+      == staged_amharic() + [
         "om/01-plants/answers.md = om/answers.1.md",
         "om/01-plants/leaf.svg = am/leaf.1.svg",
         "om/01-plants/text.odt = om/text.1.odt",
+        record_of("om", [
+          "text.odt om/text.1.odt am/text.1.md",
+          "answers.md om/answers.1.md am/answers.1.md am/text.1.md",
+          "leaf.svg am/leaf.1.svg",
+        ]),
       ]
 
     expect files_in("book") == book_before
@@ -579,7 +608,7 @@ test "nothing of a blocked edition is copied" with scenarios {
   with_book(() => {
     add_revision("om/answers.1.md", "am/answers.1", "approved: no")
     expect run_command("book --out press").exit_code == 1
-    expect files_in("press") == staged_amharic
+    expect files_in("press") == staged_amharic()
 
     add_revision("am/text.2.md", "original")
     outcome = run_command("book --out later")
@@ -595,7 +624,7 @@ test "a note's backup isn't staged in place of a text that has no file" with sce
     }
 
     expect run_command("book --out press").exit_code == 1
-    expect files_in("press") == staged_amharic
+    expect files_in("press") == staged_amharic()
   })
 }
 
@@ -620,6 +649,19 @@ test "a file that can't be read is named, and nothing is staged" with scenarios 
     outcome = run_command("book --out press")
     expect outcome.exit_code == 2
     expect outcome.stderr == "editions: book/plants/om/text.1.odt: access is denied\n"
+    expect files_in("press").is_empty()
+  })
+}
+
+test "a source that can't be read for the record is named too" with scenarios {
+  with_book(() => {
+    add_revision("en/text.1.md", "original")
+    add_revision("am/text.1.md", "en/text.1")
+    main_host().run_function(() => file_details.chmod("book/plants/en/text.1.md", 0))
+    expect run_command("book").exit_code == 0
+    outcome = run_command("book --out press")
+    expect outcome.exit_code == 2
+    expect outcome.stderr == "editions: book/plants/en/text.1.md: access is denied\n"
     expect files_in("press").is_empty()
   })
 }
@@ -685,7 +727,18 @@ fn write_book(worlds: [model.World]) {
   write_file("book/book.txt", lines.join("\n"))
 }
 
-// Checks every staged file's place and contents, and which units are said to block each edition.
+// The lines of a record that follow a file's path.
+fn recorded_chain(unit: UnitName, world: model.World, name: model.Name) -> Text {
+  world.chain(name)
+    .map(link => {
+      digest = if world.has_bytes(link) { " {digest_of("{unit.name}/{link.path()}")}" } else { "" }
+      "revision: {link.path()}{digest}\n"
+    })
+    .join("")
+}
+
+// Checks every staged file's place and contents, the records, and which units are said to block
+// each edition.
 fn expect_staged_as_modeled(worlds: [model.World]) {
   scenarios.run(main, autostart: false, () => {
     write_book(worlds)
@@ -693,7 +746,7 @@ fn expect_staged_as_modeled(worlds: [model.World]) {
     var expected = List<Text>(), exit_code = 0
     for language in model.Language.all {
       code = language.name
-      var files = List<Text>(), blocked = List<Text>()
+      var files = List<Text>(), blocked = List<Text>(), record = "edition: {code}\n\n"
       for at, world in worlds {
         unit = UnitName.all[at]
         names = world.edition(language) else {
@@ -702,14 +755,16 @@ fn expect_staged_as_modeled(worlds: [model.World]) {
         }
 
         for name in names {
-          place = "{code}/0{at + 1}-{unit.name}/{name.part.name}{extension_of(unit, name)}"
-          files.push("{place} = {unit.name}/{name.path()}")
+          place = "0{at + 1}-{unit.name}/{name.part.name}{extension_of(unit, name)}"
+          files.push("{code}/{place} = {unit.name}/{name.path()}")
+          record += "file: {place}\n{recorded_chain(unit, world, name)}\n"
         }
       }
 
       if blocked.is_empty() {
         expect outcome.stdout.contains("{code} ({code}): complete\n")
         expected.append(files)
+        expected.push("{code}/record.txt = {with_checksum(record)}")
       } else {
         (_, some(rest)) = outcome.stdout.cut_text("{code} ({code}): blocked\n")
           else panic("{code} isn't shown as blocked")

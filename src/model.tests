@@ -118,6 +118,15 @@ pub fn World.good_original(self, name: Name, depth: Int = 0) -> Name? {
   if row.source is some(source) { @good_original(source, depth + 1) } else { name }
 }
 
+// The revision and its sources, for one that has a good original.
+pub fn World.chain(self, name: Name) -> List<Name> {
+  if @noted(name)?.source is some(source) { [name] + @chain(source) } else { [name] }
+}
+
+pub fn World.has_bytes(self, name: Name) -> Bool {
+  @rows.any(row => row.name == name and row.has_file and not row.is_empty)
+}
+
 // For each part that has current originals in several languages, returns each one's newest.
 pub fn World.rival_originals(self) -> List<List<Name>> {
   current = @rows

@@ -1,4 +1,4 @@
-import ./helpers { id }
+import ./helpers { id, with_checksum }
 
 fn sample() -> Record {
   var record = Record.new("om")
@@ -29,8 +29,6 @@ const sample_body = """
 
 
   """
-
-fn with_checksum(body: Str) -> Text { "{body}checksum: {codec.hex(sha256.sha256(body))}\n" }
 
 test "a record is written in README.md's form, and reads back" {
   expect sample().encode() == with_checksum(sample_body)

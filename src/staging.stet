@@ -1,10 +1,13 @@
-// Copies complete editions to a new folder.
+// Copies complete editions to a new folder, each with its record.
 import file_trees
 import io
 import system
 import ./choosing { Pick }
-import ./editions { Edition }
+import ./editions { Book, Edition, Material }
+import ./hashing { Digests }
 import ./layout
+import ./records { Digest, Entry, Link, Record }
+import ./revisions { Id }
 
 // Staging never adds to an earlier run's folder or replaces it. So `out` can't be left with an
 // edition that has since gone stale among fresh ones, and nobody's files are lost.
@@ -33,18 +36,36 @@ spec fn was_edition_copied(edition: Edition) -> Bool {
   every index in 0..edition.chapters.size { was_chapter_copied(edition, index) }
 }
 
-fn copy_file(book: io.Folder, edit tree: file_trees.TreeWriter, from: Str, to: Str) {
-  source = book.open(from)
-  tree.add_file(to, add => source.read_with(add))
+fn copy_file(folder: io.Folder, edit tree: file_trees.TreeWriter, from: Str, to: Str) -> Digest {
+  source = folder.open(from)
+  var digest = ""
+  tree.add_file(to, add => { digest = hashing.read_file(source, add) })
+  digest
 }
 
-fn copy_editions(book: io.Folder, edit tree: file_trees.TreeWriter, complete: [Edition]) {
+fn link_source(folder: io.Folder, material: Material, id: Id, edit known: Digests) -> Link {
+  path = material.paths_of(id).first() else return Link { id, digest: none }
+  Link { id, digest: hashing.digest(folder, path, edit known) }
+}
+
+fn save_record(edit tree: file_trees.TreeWriter, record: Record) {
+  tree.add_file("{record.code}/{records.file_name}", add => add(record.encode()))
+}
+
+fn copy_editions(
+  folder: io.Folder,
+  book: Book,
+  edit tree: file_trees.TreeWriter,
+  complete: [Edition],
+) {
   proved require layout.are_well_named(complete)
   claim if succeeds {
     every edition in complete { was_edition_copied(edition) }
   }
 
+  var known = Digests()
   for edition in complete {
+    var record = Record.new(edition.language.code)
     for index in 0..edition.chapters.size {
       placements = layout.place_chapter(edition, index)
       for position, placement in placements {
@@ -52,14 +73,23 @@ fn copy_editions(book: io.Folder, edit tree: file_trees.TreeWriter, complete: [E
         invariant every done in 0..position { was_copied(edition, index, placements[done].pick) }
 
         proof cut_join(edition.language.code, '/', placement.to)
-        copy_file(book, edit tree, placement.from, "{edition.language.code}/{placement.to}")
+        to = "{edition.language.code}/{placement.to}"
+        digest = copy_file(folder, edit tree, placement.from, to)
+        known[placement.from] = digest
+        sources = placement.pick.chain[1..].map(id => {
+          link_source(folder, book.materials[index], id, edit known)
+        })
+
+        record.add(Entry { path: placement.to, id: placement.pick.id, digest, sources })
       }
     }
+
+    save_record(edit tree, record)
   }
 }
 
-// `out` appears with all of the editions in it, or not at all.
-pub fn stage(book: io.Folder, complete: [Edition], out: Path) {
+// `book` was read from `folder`. `out` appears with all of the editions in it, or not at all.
+pub fn stage(folder: io.Folder, book: Book, complete: [Edition], out: Path) {
   proved require layout.are_well_named(complete)
 
   // All that it writes is one new folder, which may not replace anything.
@@ -82,12 +112,16 @@ pub fn stage(book: io.Folder, complete: [Edition], out: Path) {
     }
   }
 
-  claim never uses file_trees.TreeWriter.add_file except [copy_file]
+  claim never uses file_trees.TreeWriter.add_file except [copy_file, save_record]
 
   // None is left out.
   claim if succeeds {
     every edition in complete { was_edition_copied(edition) }
   }
 
-  file_trees.save_tree_with(out, new_folder, tree => copy_editions(book, edit tree, complete))
+  file_trees.save_tree_with(
+    out,
+    new_folder,
+    tree => copy_editions(folder, book, edit tree, complete),
+  )
 }

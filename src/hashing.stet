@@ -1,0 +1,24 @@
+// Takes the SHA-256 of files, a piece at a time, since a drawing can be large.
+import codec
+import io
+import sha256 { Sha256 }
+import ./records { Digest }
+
+// The digests of some files, by their paths in one folder.
+pub type Digests = Map<Text, Digest>
+
+// Passes each piece to `also`, so that a copy's digest is that of the very bytes that were copied.
+pub fn read_file<E>(file: io.File, also: fn([u8]) fails E) -> Digest {
+  var hash = Sha256.new()
+  file.read_with(piece => {
+    hash.add(piece)
+    also(piece)
+  })
+
+  codec.hex(hash.digest())
+}
+
+// Many chains lead to the same source, so a file is only read if `known` doesn't have it yet.
+pub fn digest(folder: io.Folder, path: Str, edit known: Digests) -> Digest {
+  known.get_or_insert_by(path, () => read_file(folder.open(path), _ => {}))
+}
