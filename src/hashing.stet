@@ -18,7 +18,6 @@ pub fn read_file<E>(file: io.File, also: fn([u8]) fails E) -> Digest {
   codec.hex(hash.digest())
 }
 
-// Many chains lead to the same source, so a file is only read if `known` doesn't have it yet.
-pub fn digest(folder: io.Folder, path: Str, edit known: Digests) -> Digest {
-  known.get_or_insert_by(path, () => read_file(folder.open(path), _ => {}))
+pub fn digest_of(folder: io.Folder, path: Str) -> Digest {
+  read_file(folder.open(path), _ => {})
 }

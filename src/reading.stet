@@ -16,7 +16,7 @@ pub type Misfiled =
 
 pub data Refusal { misfiled: List<Misfiled> }
 
-fn is_hidden(path: Str) -> Bool { path.starts_with(".") or path.contains("/.") }
+pub fn is_hidden(path: Str) -> Bool { path.starts_with(".") or path.contains("/.") }
 
 // This counts a note whose ending was altered, as in text.1.note.bak or TEXT.1.NOTE.
 fn is_note(entry: io.Entry) -> Bool {

@@ -43,9 +43,10 @@ fn copy_file(folder: io.Folder, edit tree: file_trees.TreeWriter, from: Str, to:
   digest
 }
 
+// Many chains lead to the same source, so its file is only read if `known` doesn't have it yet.
 fn link_source(folder: io.Folder, material: Material, id: Id, edit known: Digests) -> Link {
   path = material.paths_of(id).first() else return Link { id, digest: none }
-  Link { id, digest: hashing.digest(folder, path, edit known) }
+  Link { id, digest: known.get_or_insert_by(path, () => hashing.digest_of(folder, path)) }
 }
 
 fn save_record(edit tree: file_trees.TreeWriter, record: Record) {
