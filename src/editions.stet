@@ -102,6 +102,11 @@ pub fn Material.rival_originals(self) -> List<List<Id>> {
   parts.filter_map(part => @history.rival_originals(part))
 }
 
+// What every edition has to have of the unit.
+pub fn Material.parts(self) -> List<Part> {
+  [Part.text, Part.answers] + @unit.drawings.map(name => Part.drawing(name))
+}
+
 // Where the revision's file is in the book's folder, unless it's deleted or empty.
 pub fn Material.paths_of(self, id: Id) -> List<Text> {
   if @history.get(id) is some(:noted(_, :kept(file))) { ["{@unit.name}/{file}"] } else { [] }

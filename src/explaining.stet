@@ -34,10 +34,15 @@ fn describe(history: History, chain: [Id], flaw: Flaw) -> Text {
   }
 }
 
+// Goes by the notes alone, so it says nothing about the revision's file.
+pub fn why_unsound(history: History, id: Id) -> List<Text> {
+  traced = history.trace(id)
+  traced.flaws.map(flaw => describe(history, traced.chain, flaw))
+}
+
 // Returns nothing if the revision is usable.
 fn why_unusable(history: History, id: Id) -> List<Text> {
-  traced = history.trace(id)
-  var reasons = traced.flaws.map(flaw => describe(history, traced.chain, flaw))
+  var reasons = why_unsound(history, id)
   match history.get(id) {
     some(:noted(_, :deleted)) => reasons.push("missing: {id.label()} has a note, but no file")
     some(:noted(_, :empty)) =>
@@ -56,14 +61,21 @@ fn why_not_newest(history: History, series: Series) -> List<Text> {
   why_unusable(history, newest)
 }
 
+pub fn describe_labeled(id: Id) -> Text { "labeled: {id.label()} has words, so it can't be shared" }
+
 fn why_not_shared(history: History, series: Series) -> List<Text> {
   if history.ids_in(series).first() is some(newest)
       and history.get(newest) is some(:noted(note, _))
       and note.has_words {
-    return ["labeled: {newest.label()} has words, so it can't be shared"]
+    return [describe_labeled(newest)]
   }
 
   why_not_newest(history, series)
+}
+
+pub fn describe_mismatch(text: Id, text_original: Id, answers: Id, answers_original: Id) -> Text {
+  "mismatched: {text.label()} goes back to {text_original.label()}, "
+    + "but {answers.label()} to {answers_original.label()}"
 }
 
 fn why_not_paired(history: History, language: Text) -> List<Text> {
@@ -85,10 +97,7 @@ fn why_not_paired(history: History, language: Text) -> List<Text> {
   if texts.first() is some(text)
       and all_answers.first() is some(answers)
       and text.original != answers.original {
-    reasons.push(
-      "mismatched: {text.id.label()} goes back to {text.original.label()}, "
-        + "but {answers.id.label()} to {answers.original.label()}"
-    )
+    reasons.push(describe_mismatch(text.id, text.original, answers.id, answers.original))
   }
 
   reasons
@@ -112,10 +121,14 @@ fn describe_rivals(originals: List<Id>) -> Text {
   "originals: more than one folder has an original ({labels.join(", ")})"
 }
 
+// What blocks the unit in every edition.
+pub fn why_not_in_order(material: Material) -> List<Text> {
+  material.strays.map(describe_stray) + material.rival_originals().map(describe_rivals)
+}
+
 // Returns nothing if the unit is complete in this language.
 pub fn blockers(material: Material, language: Text) -> List<Text> {
-  var reasons =
-    material.strays.map(describe_stray) + material.rival_originals().map(describe_rivals)
+  var reasons = why_not_in_order(material)
   if choosing.choose_pair(material.history, language) is none {
     reasons.append(why_not_paired(material.history, language))
   }

@@ -85,6 +85,14 @@ pub fn History.is_labeled(self, part: Part) -> Bool {
   })
 }
 
+// Returns the revisions that keep this drawing from being shared, by folder and then number.
+// They're among itself and each folder's newest.
+pub fn History.labels_against(self, drawing: Id) -> List<Id> {
+  var ids = @series_of(drawing.series.part).filter_map(series => @ids_in(series).first())
+  if @get(drawing) is not none { ids.push_unique(drawing) }
+  ids.filter(id => not @is_wordless(id)).sorted_by(id => (id.series.language, id.number))
+}
+
 // The rules, for the claims. They share no code with what they judge.
 
 pub spec fn History.note_of(self, series: Series, number: Int) -> Note? {
@@ -282,4 +290,10 @@ pub fn History.trace(self, start: Id) -> Trace {
   }
 
   Trace { chain, flaws }
+}
+
+// Returns the original that the revision goes back to, if nothing is wrong along the way.
+pub fn History.sound_original(self, id: Id) -> Id? {
+  traced = @trace(id)
+  if traced.flaws.is_empty() { traced.chain.last() } else { none }
 }

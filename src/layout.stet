@@ -81,14 +81,19 @@ fn staged_name(pick: Pick) -> Text {
 }
 
 // The folders are numbered, and with the same number of digits, so they sort in the book's order.
-fn folder_name(edition: Edition, index: Int) -> Text {
-  require 0 <= index < edition.chapters.size
-  claim is_folder_for(result, index, edition.chapters[index].unit)
-  claim if outline.is_plain(edition.chapters[index].unit) { not result.has('/') }
+fn folder_name(unit: Text, index: Int, unit_count: Int) -> Text {
+  require 0 <= index < unit_count
+  claim is_folder_for(result, index, unit)
+  claim if outline.is_plain(unit) { not result.has('/') }
 
-  digits = max("{edition.chapters.size}".size, 2)
+  digits = max("{unit_count}".size, 2)
   number = (index + 1).zero_pad(digits)
-  "{number}-{edition.chapters[index].unit}"
+  "{number}-{unit}"
+}
+
+// The folder that one of the book's units would be staged in.
+pub fn unit_folder(book: Book, index: Int) -> Text {
+  folder_name(book.materials[index].unit.name, index, book.materials.size)
 }
 
 fn place(chapter: Chapter, folder: Str, pick: Pick) -> Placement {
@@ -114,6 +119,6 @@ pub fn place_chapter(edition: Edition, index: Int) -> List<Placement> {
   }
 
   chapter = edition.chapters[index]
-  folder = folder_name(edition, index)
+  folder = folder_name(chapter.unit, index, edition.chapters.size)
   chapter.picks().map(pick => place(chapter, folder, pick))
 }

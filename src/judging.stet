@@ -1,0 +1,119 @@
+// Judges a staged edition against today's book.
+import ./editions { Book, Material }
+import ./explaining
+import ./history { History }
+import ./inspecting { Staged }
+import ./layout
+import ./records { Entry, Place, Record }
+import ./revisions { Id, Part }
+
+pub type Problem =
+  | missing
+  | altered
+  | dropped
+  | blocker(line: Text)  // It's in the preview's words.
+  | replacement(Id)
+  | extra
+  | added
+
+// `path` is in the edition's folder.
+pub data Finding { path: Text, problem: Problem }
+
+pub fn is_fit(findings: [Finding]) -> Bool {
+  findings.all(finding => finding.problem is :replacement(_))
+}
+
+fn findings_at(path: Str, problems: [Problem]) -> List<Finding> {
+  problems.map(problem => Finding { path, problem })
+}
+
+fn missing_or_altered(staged: Staged) -> List<Finding> {
+  staged.record.entries.values()
+    .filter(entry => staged.digests.get(entry.path) != entry.digest)
+    .map(entry => {
+      Finding {
+        path: entry.path,
+        problem: if staged.kinds.has(entry.path) { :altered } else { :missing },
+      }
+    })
+}
+
+fn extras(staged: Staged) -> List<Finding> {
+  recorded = staged.record.paths()
+  staged.kinds.keys()
+    .filter(path => staged.kinds.get(path) != :folder)
+    .filter(path => path != records.file_name and not recorded.has(path))
+    .map(path => Finding { path, problem: :extra })
+}
+
+fn dropped(book: Book, record: Record) -> List<Finding> {
+  var wanted = Set<Place>()
+  for index, material in book.materials {
+    folder = layout.unit_folder(book, index)
+    wanted.extend(material.parts().map(part => Place { folder, part }))
+  }
+
+  record.entries.values()
+    .filter(entry => not wanted.has(entry.place()))
+    .map(entry => Finding { path: entry.path, problem: :dropped })
+}
+
+// Returns nothing unless both are sound, and go back to different revisions.
+fn mismatch(history: History, text: Id, answers: Id) -> Text? {
+  text_original = try history.sound_original(text)
+  answers_original = try history.sound_original(answers)
+  if text_original == answers_original { return none }
+  explaining.describe_mismatch(text, text_original, answers, answers_original)
+}
+
+// Why the entry's revision couldn't be staged today, even if the book still had its file.
+fn blockers(history: History, record: Record, entry: Entry) -> List<Text> {
+  var lines = explaining.why_unsound(history, entry.id)
+  if entry.id.series.language != record.code {
+    lines.append(history.labels_against(entry.id).map(explaining.describe_labeled))
+  }
+
+  if entry.id.series.part is :answers
+      and record.entries.get(Place { ..entry.place(), part: :text }) is some(text)
+      and mismatch(history, text.id, entry.id) is some(line) {
+    lines.push(line)
+  }
+
+  lines
+}
+
+// `chosen` has the revisions that would be staged for the unit today.
+fn judge_place(material: Material, record: Record, place: Place, chosen: [Id]) -> List<Finding> {
+  entry = record.entries.get(place) else return [Finding { path: place.label(), problem: :added }]
+  var problems = blockers(material.history, record, entry).map(line => Problem.blocker(line))
+  if chosen.first_where(id => id.series.part == place.part) is some(id) and id != entry.id {
+    problems.push(:replacement(id))
+  }
+
+  findings_at(entry.path, problems)
+}
+
+fn judge_unit(material: Material, record: Record, folder: Str) -> List<Finding> {
+  chosen: List<Id> = match editions.make_chapter(material, record.code) {
+    some(chapter) => chapter.picks().map(pick => pick.id)
+    none => []
+  }
+
+  var findings =
+    findings_at(folder, explaining.why_not_in_order(material).map(line => Problem.blocker(line)))
+  for part in material.parts() {
+    findings.append(judge_place(material, record, Place { folder, part }, chosen))
+  }
+
+  findings
+}
+
+// The findings for any one path are in the order in which they're reported.
+pub fn judge(book: Book, staged: Staged) -> List<Finding> {
+  var findings = missing_or_altered(staged) + extras(staged) + dropped(book, staged.record)
+  for index, material in book.materials {
+    findings.append(judge_unit(material, staged.record, layout.unit_folder(book, index)))
+  }
+
+  findings
+}

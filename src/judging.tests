@@ -1,0 +1,134 @@
+import ./helpers { history_of, id }
+import ./outline { Language, Unit }
+
+// A book whose one unit is complete in Tigrinya. `changes` add to that, or replace part of it.
+fn book_with(changes: [Str]) -> Book {
+  var lines: List<Str> = [
+    "am/text.1 original",
+    "am/answers.1 am/text.1",
+    "ti/text.1 am/text.1",
+    "ti/answers.1 am/answers.1",
+    "art/leaf.1 original wordless",
+  ]
+
+  lines.extend(changes)
+  unit = Unit { name: "plants", drawings: ["leaf"] }
+  Book {
+    languages: [Language { code: "ti", name: "Tigrinya" }],
+    materials: [Material { unit, history: history_of(lines) }],
+  }
+}
+
+// The Tigrinya edition, as it was staged before any changes.
+fn tigrinya() -> Staged {
+  var staged = Staged { record: Record.new("ti"), kinds: Map(), digests: Map() }
+  staged.kinds["record.txt"] = :file
+  staged.kinds["01-plants"] = :folder
+  for name in ["ti/text.1", "ti/answers.1", "art/leaf.1"] {
+    path = "01-plants/{id(name).series.part.label()}.md"
+    staged.record.add(Entry { path, id: id(name), digest: "aa", sources: [] })
+    staged.kinds[path] = :file
+    staged.digests[path] = "aa"
+  }
+
+  staged
+}
+
+fn shown(book: Book, staged: Staged) -> List<Text> {
+  judge(book, staged).sorted_by(finding => finding.path).map(finding => {
+    words = match finding.problem {
+      :blocker(line) => line
+      :replacement(other) => "replacement {other.label()}"
+      else => "{finding.problem}"
+    }
+
+    "{finding.path.trim_prefix("01-plants/")} {words}"
+  })
+}
+
+fn found_with(changes: [Str]) -> List<Text> { shown(book_with(changes), tigrinya()) }
+
+expect found_with([]).is_empty()
+
+test "the folder has to hold just what was recorded" {
+  var staged = tigrinya()
+  staged.digests["01-plants/text.md"] = "bb"
+  staged.kinds["01-plants/leaf.md"] = each(:link, :folder)
+  _ = staged.digests.swap_remove("01-plants/leaf.md")
+  _ = staged.digests.swap_remove("01-plants/answers.md")
+  _ = staged.kinds.swap_remove("01-plants/answers.md")
+  staged.kinds["01-plants/record.txt"] = each(:file, :link, :pipe)
+  staged.kinds["spare"] = :folder
+  expect shown(book_with([]), staged)
+    == ["answers.md missing", "leaf.md altered", "record.txt extra", "text.md altered"]
+}
+
+test "a file that book.txt has moved is dropped, and isn't judged any further" {
+  var book = book_with(["am/text.2 original"]), staged = tigrinya()
+  book.materials.insert(0, Material { unit: Unit { name: "soil" }, history: History {} })
+  book.materials[1].strays.push("a.note")
+  staged.digests["01-plants/text.md"] = "bb"
+  expect shown(book, staged) == [
+    "answers.md dropped",
+    "leaf.md dropped",
+    "text.md altered",
+    "text.md dropped",
+    "01-soil/answers added",
+    "01-soil/text added",
+    "02-plants stray: a.note isn't the note of a revision of anything that book.txt lists",
+    "02-plants/answers added",
+    "02-plants/leaf added",
+    "02-plants/text added",
+  ]
+}
+
+test "a drawing can be dropped or added by itself" {
+  var book = book_with([])
+  book.materials[0].unit.drawings = ["root"]
+  expect shown(book, tigrinya()) == ["leaf.md dropped", "root added"]
+}
+
+test "the staged revision is the one that's judged, and its file may be gone" {
+  expect found_with(["ti/text.1 am/text.1 {each("deleted", "empty")}"]).is_empty()
+  expect found_with(["ti/text.2 am/text.1 minor draft"]).is_empty()
+  expect found_with(["ti/text.1 am/text.1 draft", "ti/text.2 am/text.1 minor"])
+    == ["text.md unapproved: ti/text.1 isn't approved", "text.md replacement ti/text.2"]
+}
+
+test "a replacement is named only if the unit is complete, and leaves the edition fit" {
+  newer = "ti/leaf.1 art/leaf.1 wordless"
+  expect found_with([newer]) == ["leaf.md replacement ti/leaf.1"]
+  expect is_fit(judge(book_with([newer]), tigrinya()))
+  expect found_with([newer, "ti/text.1 am/text.1 deleted"]).is_empty()
+}
+
+fn labeled(name: Str) -> Text { "leaf.md labeled: {name} has words, so it can't be shared" }
+
+test "each revision that prevents sharing is named once, by folder and then number" {
+  expect found_with(["art/leaf.1 original"]) == [labeled("art/leaf.1")]
+  expect found_with(["art/leaf.1 original", "art/leaf.2 original minor wordless"])
+    == [labeled("art/leaf.1"), "leaf.md replacement art/leaf.2"]
+  expect found_with([
+    "om/leaf.1 art/leaf.1 wordless unclear",
+    "art/leaf.2 original minor",
+    "art/leaf.1 original",
+    "am/leaf.9 art/leaf.1",
+    "am/leaf.10 art/leaf.1 draft",
+  ]) == ["am/leaf.10", "art/leaf.1", "art/leaf.2", "om/leaf.1"].map(name => labeled(name))
+  expect found_with(["art/leaf.1 original unclear"])
+    == ["leaf.md unclear: art/leaf.1 has no note", labeled("art/leaf.1")]
+}
+
+test "answers are mismatched only while both they and their text are sound" {
+  moved: List<Str> = ["am/text.2 original minor", "ti/text.1 am/text.2 {each("", "deleted")}"]
+  expect found_with(moved)
+    == ["answers.md mismatched: ti/text.1 goes back to am/text.2, but ti/answers.1 to am/text.1"]
+
+  expect found_with(moved + ["ti/text.1 am/text.2 draft"])
+    == ["text.md unapproved: ti/text.1 isn't approved"]
+  expect found_with(moved + ["ti/answers.1 am/answers.1 draft"])
+    == ["answers.md unapproved: ti/answers.1 isn't approved"]
+}
+
+expect found_with(["en/leaf.1 original wordless"])
+  == ["01-plants originals: more than one folder has an original (art/leaf.1, en/leaf.1)"]
