@@ -107,9 +107,14 @@ pub fn Material.parts(self) -> List<Part> {
   [Part.text, Part.answers] + @unit.drawings.map(name => Part.drawing(name))
 }
 
-// Where the revision's file is in the book's folder, unless it's deleted or empty.
+// Where the revision's file is in the book's folder, unless it's deleted or empty. An unclear
+// revision may have several.
 pub fn Material.paths_of(self, id: Id) -> List<Text> {
-  if @history.get(id) is some(:noted(_, :kept(file))) { ["{@unit.name}/{file}"] } else { [] }
+  match @history.get(id) {
+    some(:noted(_, :kept(file))) => ["{@unit.name}/{file}"]
+    some(:unclear(_, files)) => files.map(file => "{@unit.name}/{file}")
+    some(:noted(_, :deleted | :empty)) | none => []
+  }
 }
 
 pub fn make_chapter(material: Material, language: Text) -> Chapter? {

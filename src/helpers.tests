@@ -27,7 +27,11 @@ pub fn history_of(lines: [Str]) -> History {
     if words.has("empty") { file = :empty }
     made.put(
       id(words[0]),
-      if words.has("unclear") { :unclear("has no note") } else { :noted(note, file) },
+      if words.has("unclear") {
+        :unclear("has no note", ["{words[0]}.md"])
+      } else {
+        :noted(note, file)
+      },
     )
   }
 

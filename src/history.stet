@@ -6,8 +6,11 @@ import ./revisions { Id, Number, Part, Series }
 pub type File = kept(path: Text) | deleted | empty
 
 pub type Revision =
-  | noted(Note, file: File)  // A note still records its revision after the file is deleted.
-  | unclear(problem: Text)   // It exists, but can't be trusted. `problem` is like "has no note".
+  // A note still records its revision after the file is deleted.
+  | noted(Note, file: File)
+  // It exists, but can't be trusted. `problem` is like "has no note", and `files` has the paths of
+  // its plain files that aren't empty.
+  | unclear(problem: Text, files: List<Text>)
 
 pub data History { series: Map<Series, Map<Number, Revision>> = Map() }
 
@@ -268,7 +271,7 @@ pub fn History.trace(self, start: Id) -> Trace {
     chain.push(at)
     note = match @get(at) {
       some(:noted(found, _)) => found
-      some(:unclear(problem)) => {
+      some(:unclear(problem, _)) => {
         flaws.push(Flaw { at, reason: :unclear(problem) })
         break
       }

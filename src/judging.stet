@@ -1,16 +1,18 @@
 // Judges a staged edition against today's book.
 import ./editions { Book, Material }
 import ./explaining
+import ./hashing { Digests }
 import ./history { History }
 import ./inspecting { Staged }
 import ./layout
-import ./records { Entry, Place, Record }
+import ./records { Entry, Link, Place, Record }
 import ./revisions { Id, Part }
 
 pub type Problem =
   | missing
   | altered
   | dropped
+  | edited(Id)
   | blocker(line: Text)  // It's in the preview's words.
   | replacement(Id)
   | extra
@@ -58,6 +60,29 @@ fn dropped(book: Book, record: Record) -> List<Finding> {
     .map(entry => Finding { path: entry.path, problem: :dropped })
 }
 
+// The paths in the book's folder whose digests `judge` needs.
+pub fn paths_to_compare(book: Book, record: Record) -> List<Text> {
+  var paths = List<Text>()
+  for index, material in book.materials {
+    folder = layout.unit_folder(book, index)
+    for part in material.parts() {
+      entry = record.entries.get(Place { folder, part }) else continue
+      for link in entry.chain() {
+        if link.digest is not none { paths.append(material.paths_of(link.id)) }
+      }
+    }
+  }
+
+  paths
+}
+
+// The revision had a file then and has one now, but none with the same bytes.
+fn is_edited(material: Material, link: Link, in_book: Digests) -> Bool {
+  digest = link.digest else return false
+  paths = material.paths_of(link.id)
+  not paths.is_empty() and paths.all(path => in_book.get(path) != digest)
+}
+
 // Returns nothing unless both are sound, and go back to different revisions.
 fn mismatch(history: History, text: Id, answers: Id) -> Text? {
   text_original = try history.sound_original(text)
@@ -83,9 +108,17 @@ fn blockers(history: History, record: Record, entry: Entry) -> List<Text> {
 }
 
 // `chosen` has the revisions that would be staged for the unit today.
-fn judge_place(material: Material, record: Record, place: Place, chosen: [Id]) -> List<Finding> {
+fn judge_place(
+  material: Material,
+  record: Record,
+  place: Place,
+  chosen: [Id],
+  in_book: Digests,
+) -> List<Finding> {
   entry = record.entries.get(place) else return [Finding { path: place.label(), problem: :added }]
-  var problems = blockers(material.history, record, entry).map(line => Problem.blocker(line))
+  edited = entry.chain().filter(link => is_edited(material, link, in_book))
+  var problems = edited.map(link => Problem.edited(link.id))
+  problems.append(blockers(material.history, record, entry).map(line => Problem.blocker(line)))
   if chosen.first_where(id => id.series.part == place.part) is some(id) and id != entry.id {
     problems.push(:replacement(id))
   }
@@ -93,7 +126,7 @@ fn judge_place(material: Material, record: Record, place: Place, chosen: [Id]) -
   findings_at(entry.path, problems)
 }
 
-fn judge_unit(material: Material, record: Record, folder: Str) -> List<Finding> {
+fn judge_unit(material: Material, record: Record, folder: Str, in_book: Digests) -> List<Finding> {
   chosen: List<Id> = match editions.make_chapter(material, record.code) {
     some(chapter) => chapter.picks().map(pick => pick.id)
     none => []
@@ -102,17 +135,18 @@ fn judge_unit(material: Material, record: Record, folder: Str) -> List<Finding> 
   var findings =
     findings_at(folder, explaining.why_not_in_order(material).map(line => Problem.blocker(line)))
   for part in material.parts() {
-    findings.append(judge_place(material, record, Place { folder, part }, chosen))
+    findings.append(judge_place(material, record, Place { folder, part }, chosen, in_book))
   }
 
   findings
 }
 
-// The findings for any one path are in the order in which they're reported.
-pub fn judge(book: Book, staged: Staged) -> List<Finding> {
+// `in_book` has the digests of `paths_to_compare`. The findings for any one path are in the order
+// in which they're reported.
+pub fn judge(book: Book, staged: Staged, in_book: Digests) -> List<Finding> {
   var findings = missing_or_altered(staged) + extras(staged) + dropped(book, staged.record)
   for index, material in book.materials {
-    findings.append(judge_unit(material, staged.record, layout.unit_folder(book, index)))
+    findings.append(judge_unit(material, staged.record, layout.unit_folder(book, index), in_book))
   }
 
   findings

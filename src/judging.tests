@@ -26,7 +26,14 @@ fn tigrinya() -> Staged {
   staged.kinds["01-plants"] = :folder
   for name in ["ti/text.1", "ti/answers.1", "art/leaf.1"] {
     path = "01-plants/{id(name).series.part.label()}.md"
-    staged.record.add(Entry { path, id: id(name), digest: "aa", sources: [] })
+    chain = book_with([]).materials[0].history.trace(id(name)).chain
+
+    // The Amharic answers had lost their file by then.
+    sources = chain[1..].map(source => {
+      Link { id: source, digest: if source == id("am/answers.1") { none } else { "aa" } }
+    })
+
+    staged.record.add(Entry { path, id: id(name), digest: "aa", sources })
     staged.kinds[path] = :file
     staged.digests[path] = "aa"
   }
@@ -34,10 +41,21 @@ fn tigrinya() -> Staged {
   staged
 }
 
-fn shown(book: Book, staged: Staged) -> List<Text> {
-  judge(book, staged).sorted_by(finding => finding.path).map(finding => {
+// `edited` has the files in the unit's folder whose bytes have changed.
+fn findings_for(book: Book, staged: Staged, edited: [Str] = []) -> List<Finding> {
+  var in_book = Digests()
+  for path in paths_to_compare(book, staged.record) {
+    in_book[path] = if edited.has(path.trim_prefix("plants/")) { "bb" } else { "aa" }
+  }
+
+  judge(book, staged, in_book)
+}
+
+fn shown(book: Book, staged: Staged, edited: [Str] = []) -> List<Text> {
+  findings_for(book, staged, edited).sorted_by(finding => finding.path).map(finding => {
     words = match finding.problem {
       :blocker(line) => line
+      :edited(link) => "edited {link.label()}"
       :replacement(other) => "replacement {other.label()}"
       else => "{finding.problem}"
     }
@@ -46,7 +64,9 @@ fn shown(book: Book, staged: Staged) -> List<Text> {
   })
 }
 
-fn found_with(changes: [Str]) -> List<Text> { shown(book_with(changes), tigrinya()) }
+fn found_with(changes: [Str], edited: [Str] = []) -> List<Text> {
+  shown(book_with(changes), tigrinya(), edited)
+}
 
 expect found_with([]).is_empty()
 
@@ -68,7 +88,7 @@ test "a file that book.txt has moved is dropped, and isn't judged any further" {
   book.materials.insert(0, Material { unit: Unit { name: "soil" }, history: History {} })
   book.materials[1].strays.push("a.note")
   staged.digests["01-plants/text.md"] = "bb"
-  expect shown(book, staged) == [
+  expect shown(book, staged, edited: ["am/text.1.md"]) == [
     "answers.md dropped",
     "leaf.md dropped",
     "text.md altered",
@@ -88,6 +108,29 @@ test "a drawing can be dropped or added by itself" {
   expect shown(book, tigrinya()) == ["leaf.md dropped", "root added"]
 }
 
+test "each edit along the recorded chain is found, wherever today's notes lead" {
+  changes: List<Str> = ["ti/text.1 am/text.1 {each("", "deleted")}"]
+  expect found_with(changes, edited: ["am/text.1.md", "ti/answers.1.md"])
+    == ["answers.md edited ti/answers.1", "answers.md edited am/text.1", "text.md edited am/text.1"]
+
+  expect found_with(["en/text.1 original", "am/text.1 en/text.1", "ti/text.1 en/text.1"], edited: [
+    "en/text.1.md", "am/text.1.md",
+  ]) == ["answers.md edited am/text.1", "text.md edited am/text.1"]
+}
+
+test "a file that's deleted or empty, then or now, isn't an edit" {
+  gone = "am/text.1 original {each("deleted", "empty")}"
+  expect found_with([gone], edited: ["am/text.1.md", "am/answers.1.md"]).is_empty()
+}
+
+test "an unclear revision is edited too, unless one of its files has the recorded bytes" {
+  var book = book_with([])
+  book.materials[0].history.put(id("ti/text.1"), :unclear("has two files", ["a", "b"]))
+  unclear: Text = "text.md unclear: ti/text.1 has two files"
+  expect shown(book, tigrinya(), edited: [each("a", "b")]) == [unclear]
+  expect shown(book, tigrinya(), edited: ["a", "b"]) == ["text.md edited ti/text.1", unclear]
+}
+
 test "the staged revision is the one that's judged, and its file may be gone" {
   expect found_with(["ti/text.1 am/text.1 {each("deleted", "empty")}"]).is_empty()
   expect found_with(["ti/text.2 am/text.1 minor draft"]).is_empty()
@@ -98,7 +141,7 @@ test "the staged revision is the one that's judged, and its file may be gone" {
 test "a replacement is named only if the unit is complete, and leaves the edition fit" {
   newer = "ti/leaf.1 art/leaf.1 wordless"
   expect found_with([newer]) == ["leaf.md replacement ti/leaf.1"]
-  expect is_fit(judge(book_with([newer]), tigrinya()))
+  expect is_fit(findings_for(book_with([newer]), tigrinya()))
   expect found_with([newer, "ti/text.1 am/text.1 deleted"]).is_empty()
 }
 

@@ -65,30 +65,30 @@ fn read_revision(folder: io.Folder, id: Id, entries: [io.Entry]) -> Revision {
     was_read_as(id, result) and has_no_empty_file(result, entries)
   }
 
-  if entries.first_where(entry => entry.stat.kind is not :file) is some(odd) {
-    return :unclear("has something that isn't a plain file ({odd.name})")
-  }
-
   // An empty file counts as deleted. But with no note, it still shows that there's a revision.
-  all_files = entries.filter(entry => not is_note(entry))
+  all_files = entries.filter(entry => entry.stat.kind is :file and not is_note(entry))
   files = all_files.filter(entry => entry.stat.size > 0).map(entry => entry.name)
   note_files = entries.filter(is_note).map(entry => entry.name)
+  if entries.first_where(entry => entry.stat.kind is not :file) is some(odd) {
+    return :unclear("has something that isn't a plain file ({odd.name})", files)
+  }
+
   if files.size > 1 {
-    return :unclear("has more than one file ({files.join(", ")})")
+    return :unclear("has more than one file ({files.join(", ")})", files)
   }
 
   if note_files.size > 1 {
-    return :unclear("has more than one note ({note_files.join(", ")})")
+    return :unclear("has more than one note ({note_files.join(", ")})", files)
   }
 
-  note_file = note_files.first() else return :unclear("has no note")
+  note_file = note_files.first() else return :unclear("has no note", files)
   if not note_file.ends_with(notes.suffix) {
-    return :unclear("has a note whose name doesn't end in {notes.suffix} ({note_file})")
+    return :unclear("has a note whose name doesn't end in {notes.suffix} ({note_file})", files)
   }
 
   contents = folder.read(note_file)
   note = notes.parse(id, contents) catch mistake {
-    return :unclear("has a mistake in its note ({mistake.describe()})")
+    return :unclear("has a mistake in its note ({mistake.describe()})", files)
   }
 
   if files.first() is some(path) { return :noted(note, :kept(path)) }

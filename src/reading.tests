@@ -41,19 +41,24 @@ test "an empty file is never a revision's file, but one byte is enough" {
 }
 
 test "a revision is unclear without one good note" {
-  io.save("book/plants/am/text.2.md", each("", "Plants need water."))
-  expect revision("am/text.2") == :unclear("has no note")
+  contents = each("", "Plants need water.")
+  files: List<Text> = if contents == "" { [] } else { ["am/text.2.md"] }
+  io.save("book/plants/am/text.2.md", contents)
+  expect revision("am/text.2") == :unclear("has no note", files)
   io.save("book/plants/am/text.2.note", "approved: maybe")
   expect revision("am/text.2")
-    == :unclear("has a mistake in its note (line 1: approved has to be yes or no)")
+    == :unclear("has a mistake in its note (line 1: approved has to be yes or no)", files)
   io.save("book/plants/am/text.1.md.note", "")
   expect revision("am/text.1")
-    == :unclear("has more than one note (am/text.1.md.note, am/text.1.note)")
+    == :unclear("has more than one note (am/text.1.md.note, am/text.1.note)", ["am/text.1.md"])
 }
 
 test "an approval isn't guessed to be for one of two files" {
   io.save("book/plants/am/text.01.odt", "Plants need water.")
-  expect revision("am/text.1") == :unclear("has more than one file (am/text.01.odt, am/text.1.md)")
+  expect revision("am/text.1")
+    == :unclear("has more than one file (am/text.01.odt, am/text.1.md)", [
+      "am/text.01.odt", "am/text.1.md",
+    ])
 }
 
 // Each way that an editor, a backup or a memory stick may change a note's ending.
@@ -65,7 +70,7 @@ test "a note with an altered ending is neither a revision's file, nor trusted as
   if each(false, true) { io.remove("book/plants/am/text.1.md") }
   if each(false, true) { io.remove("book/plants/am/text.1.note") }
   io.save("book/plants/am/text.1{altered_note_ending()}", "source: original\napproved: yes")
-  expect revision("am/text.1") is some(:unclear(_))
+  expect revision("am/text.1") is some(:unclear(_, _))
 }
 
 test "a note with an altered ending is still a stray if it fits nothing" {
@@ -87,7 +92,8 @@ test "a link isn't followed" {
   io.remove("book/plants/am/text.1.md")
   file_details.make_symlink("../../book.txt", "book/plants/am/text.1.md")
   file_details.make_symlink("plants", "book/water")
-  expect revision("am/text.1") == :unclear("has something that isn't a plain file (am/text.1.md)")
+  expect revision("am/text.1")
+    == :unclear("has something that isn't a plain file (am/text.1.md)", [])
   expect surveyed().ignored == ["water"]
 }
 
