@@ -1,10 +1,12 @@
-// editions BOOK [--out FOLDER]
+// editions BOOK [--out FOLDER | --check FOLDER]
 import cli
 import error
 import io
 import system
+import ./checking
 import ./editions
 import ./fields { Mistake }
+import ./inspecting
 import ./layout
 import ./outline
 import ./preview
@@ -14,10 +16,13 @@ import ./staging
 // Previews the language editions of the textbook in the folder BOOK, and stages the complete ones.
 data Options {
   book: cli.File,
-  out: cli.File?,  // copy the complete editions to this new folder
-}
+  out: cli.File?,    // copy the complete editions to this new folder
+  check: cli.File?,  // say whether the editions that were staged in this folder are fit to print
+} where out is none or check is none, "--out and --check can't be given together"
 
-Options is cli.Cli { book as "BOOK", out as "-o --out FOLDER" }
+Options is cli.Cli {
+  book as "BOOK", out as "-o --out FOLDER", check as "--check FOLDER"
+}
 
 type OutIsInBook {}
 
@@ -74,6 +79,19 @@ fn run(options: Options) -> Bool {
   complete.size == survey.book.languages.size
 }
 
+// Returns whether every edition in `press` is fit to print.
+fn check(book: Path, press: Path) -> Bool {
+  folder = io.Folder.open_to_read(book)
+  survey = reading.survey(folder)
+  verdicts = checking.check(folder, survey.book, io.Folder.open_to_read(press))
+  print(checking.describe(survey.book.languages, verdicts))
+  verdicts.all(verdict => verdict.is_fit())
+}
+
+fn check_or_run(options: Options) -> Bool {
+  if options.check is some(press) { check(options.book.path(), press.path()) } else { run(options) }
+}
+
 fn print(text: Str) { io.with_stdout(add => add(text)) }
 
 fn describe_staging_failure(failure: error.Error) -> Text {
@@ -93,12 +111,13 @@ fn describe_misfiled(misfiled: reading.Misfiled) -> Text {
 
 fn main() -> u8 {
   options = cli.read<Options>("editions") catch e { return cli.report(e) }
-  is_all_complete = run(options) catch e {
+  is_all_well = check_or_run(options) catch e {
     messages: List<Text> = match e {
       io.Error(failure) => [failure.unquoted()]
       error.Error(failure) => [describe_staging_failure(failure)]
       Mistake(mistake) => ["{outline.file_name}: {mistake.describe()}"]
       reading.Refusal(refusal) => refusal.misfiled.map(describe_misfiled)
+      inspecting.Refusal(refusal) => refusal.faults.map(((path, fault)) => "{path} {fault.message}")
       OutIsInBook(_) => ["--out can't be inside the book's folder"]
     }
 
@@ -106,5 +125,5 @@ fn main() -> u8 {
     return exit_failed
   }
 
-  if is_all_complete { 0 } else { exit_blocked }
+  if is_all_well { 0 } else { exit_blocked }
 }

@@ -675,6 +675,250 @@ test "two runs at once act as if one ran after the other" with scenarios {
   with_book(() => scenarios.check_concurrent("book --out press", second, busy: ["busy"]))
 }
 
+// Adds an approved revision, given as UNIT/LANGUAGE/PART.NUMBER. Its file holds that name.
+fn add_approved(name: Str, source: Str, more: Str = "") {
+  write_file("book/{name}.md", name)
+  write_file("book/{name}.note", "source: {source}\napproved: yes\n{more}")
+}
+
+const three_editions =
+  "edition: am Amharic\nedition: om Afaan Oromo\nedition: ti Tigrinya\nfolder: art\n"
+
+// Runs a test's commands on a book of two units, whose first two editions have just been staged.
+fn with_press(scene: fn()) {
+  scenarios.run(main, autostart: false, () => {
+    write_file("book/book.txt", "{three_editions}unit: plants\nunit: water\ndrawing: drop\n")
+    for unit in ["plants", "water"] {
+      add_approved("{unit}/am/text.1", "original")
+      add_approved("{unit}/am/answers.1", "am/text.1")
+      add_approved("{unit}/om/text.1", "am/text.1")
+      add_approved("{unit}/om/answers.1", "am/answers.1")
+    }
+
+    add_approved("water/art/drop.1", "original", "words: no")
+    expect run_command("book --out press") == CommandResult {
+      exit_code: 1,
+      stdout: """
+        Amharic (am): complete
+          01-plants/text.md <- am/text.1
+          01-plants/answers.md <- am/answers.1 <- am/text.1
+          02-water/text.md <- am/text.1
+          02-water/answers.md <- am/answers.1 <- am/text.1
+          02-water/drop.md <- art/drop.1 (shared, no words)
+
+        Afaan Oromo (om): complete
+          01-plants/text.md <- om/text.1 <- am/text.1
+          01-plants/answers.md <- om/answers.1 <- am/answers.1 <- am/text.1
+          02-water/text.md <- om/text.1 <- am/text.1
+          02-water/answers.md <- om/answers.1 <- am/answers.1 <- am/text.1
+          02-water/drop.md <- art/drop.1 (shared, no words)
+
+        Tigrinya (ti): blocked
+          plants
+            missing: there's no ti/text
+            missing: there's no ti/answers
+          water
+            missing: there's no ti/text
+            missing: there's no ti/answers
+
+        Complete editions: 2 of 3
+        Staged: am, om
+
+        """,
+    }
+
+    scene()
+  })
+}
+
+test "a staged folder is checked again as the book and the folder change" with scenarios {
+  with_press(() => {
+    // Minor revisions leave it fit.
+    write_file("book/plants/am/text.1.md", "")
+    add_approved("plants/am/text.2", "original", "change: minor")
+    add_approved("plants/am/answers.2", "am/text.2", "change: minor")
+    write_file("press/am/.DS_Store", "x")
+    write_file("press/letter.txt", "Dear printer\n")
+    expect run_command("book --check press") == CommandResult {
+      stdout: """
+        Amharic (am): fit to print
+          01-plants/answers.md
+            replacement: am/answers.2 would be staged now
+          01-plants/text.md
+            replacement: am/text.2 would be staged now
+
+        Afaan Oromo (om): fit to print
+
+        Tigrinya (ti): not staged
+
+        Fit to print: 2 of 2
+
+        """,
+    }
+
+    // Files are edited in place, in the book and at the press.
+    add_approved("plants/om/text.1", "am/text.2")
+    write_file("book/water/am/text.1.md", "edited")
+    write_file("press/om/02-water/text.md", "retyped")
+    write_file("press/om/02-water/old/text.md", "spare")
+    expect run_command("book --check press") == CommandResult {
+      exit_code: 1,
+      stdout: """
+        Amharic (am): not fit to print
+          01-plants/answers.md
+            replacement: am/answers.2 would be staged now
+          01-plants/text.md
+            replacement: am/text.2 would be staged now
+          02-water/answers.md
+            edited: am/text.1 changed without a new number
+          02-water/text.md
+            edited: am/text.1 changed without a new number
+
+        Afaan Oromo (om): not fit to print
+          01-plants/answers.md
+            mismatched: om/text.1 goes back to am/text.2, but om/answers.1 to am/text.1
+          02-water/answers.md
+            edited: am/text.1 changed without a new number
+          02-water/old/text.md
+            extra: it wasn't staged
+          02-water/text.md
+            altered: it isn't what was staged
+            edited: am/text.1 changed without a new number
+
+        Tigrinya (ti): not staged
+
+        Fit to print: 0 of 2
+
+        """,
+    }
+
+    // Those edits are undone, but now the notes stand in the way.
+    add_approved("plants/om/text.1", "am/text.1")
+    add_approved("water/am/text.1", "original")
+    write_file("press/om/02-water/text.md", "water/om/text.1")
+    write_file("book/plants/om/answers.1.note", "source: am/answers.1\napproved: no\n")
+    add_approved("water/am/text.2", "original")
+    add_approved("water/am/answers.2", "am/text.2")
+    add_approved("water/am/drop.1", "art/drop.1")
+    expect run_command("book --check press") == CommandResult {
+      exit_code: 1,
+      stdout: """
+        Amharic (am): not fit to print
+          01-plants/answers.md
+            replacement: am/answers.2 would be staged now
+          01-plants/text.md
+            replacement: am/text.2 would be staged now
+          02-water/answers.md
+            stale: am/answers.1 had a substantive revision in am/answers.2
+            stale: am/answers.1 comes from am/text.1, which had a substantive revision in am/text.2
+            replacement: am/answers.2 would be staged now
+          02-water/drop.md
+            labeled: am/drop.1 has words, so it can't be shared
+            replacement: am/drop.1 would be staged now
+          02-water/text.md
+            stale: am/text.1 had a substantive revision in am/text.2
+            replacement: am/text.2 would be staged now
+
+        Afaan Oromo (om): not fit to print
+          01-plants/answers.md
+            unapproved: om/answers.1 isn't approved
+          02-water/answers.md
+            stale: om/answers.1 comes from am/answers.1, which had a substantive revision in am/answers.2
+            stale: om/answers.1 comes by way of am/answers.1 from am/text.1, which had a substantive revision in am/text.2
+          02-water/drop.md
+            labeled: am/drop.1 has words, so it can't be shared
+          02-water/old/text.md
+            extra: it wasn't staged
+          02-water/text.md
+            stale: om/text.1 comes from am/text.1, which had a substantive revision in am/text.2
+
+        Tigrinya (ti): not staged
+
+        Fit to print: 0 of 2
+
+        """,
+    }
+
+    // One unit makes way for another, and the first gets a false original.
+    write_file("book/book.txt", "{three_editions}unit: plants\nunit: soil\nskip: water\n")
+    add_approved("plants/om/answers.1", "am/answers.1")
+    add_approved("plants/ti/text.1", "original")
+    expect run_command("book --check press") == CommandResult {
+      exit_code: 1,
+      stdout: """
+        Amharic (am): not fit to print
+          01-plants
+            originals: more than one folder has an original (am/text.2, ti/text.1)
+          02-soil/answers
+            added: book.txt now asks for it
+          02-soil/text
+            added: book.txt now asks for it
+          02-water/answers.md
+            dropped: book.txt no longer puts it here
+          02-water/drop.md
+            dropped: book.txt no longer puts it here
+          02-water/text.md
+            dropped: book.txt no longer puts it here
+
+        Afaan Oromo (om): not fit to print
+          01-plants
+            originals: more than one folder has an original (am/text.2, ti/text.1)
+          02-soil/answers
+            added: book.txt now asks for it
+          02-soil/text
+            added: book.txt now asks for it
+          02-water/answers.md
+            dropped: book.txt no longer puts it here
+          02-water/drop.md
+            dropped: book.txt no longer puts it here
+          02-water/old/text.md
+            extra: it wasn't staged
+          02-water/text.md
+            dropped: book.txt no longer puts it here
+
+        Tigrinya (ti): not staged
+
+        Fit to print: 0 of 2
+
+        """,
+    }
+  })
+}
+
+// Expects the check to end with just this message, and to change nothing.
+fn expect_no_report(arguments: Str, message: Str) {
+  earlier = main_host().edit_disk(disk => disk.files)
+  expect run_command(arguments) == CommandResult { exit_code: 2, stderr: "editions: {message}\n" }
+  expect main_host().edit_disk(disk => disk.files) == earlier
+}
+
+test "a check can't be combined with staging" with scenarios {
+  with_press(() => {
+    outcome = run_command("book --check press {each("--out", "-o")} again")
+    expect outcome.exit_code == 2 and outcome.stdout == "" and files_in("again").is_empty()
+    expect outcome.stderr.contains("--out and --check can't be given together")
+  })
+}
+
+test "there's no report on a refused book, or on a folder that can't be judged" with scenarios {
+  with_press(() => {
+    expect_no_report("book --check nothing", "nothing: no such file or folder")
+    expect_no_report("book --check press/am/01-plants", "press/am/01-plants holds no edition")
+
+    write_file("press/om/record.txt", "edition: om\n")
+    expect_no_report("book --check press", "press/om has a damaged record.txt")
+    main_host().run_function(() => io.copy_file("press/am/record.txt", "press/om/record.txt"))
+    expect_no_report("book --check press", "press/om has another edition's record.txt")
+    main_host().run_function(() => io.remove("press/om/record.txt"))
+    expect_no_report("book --check press", "press/om has no record.txt")
+    main_host().run_function(() => io.rename("press/om", "press/art"))
+    expect_no_report("book --check press", "press/art is the folder of no edition in book.txt")
+
+    write_file("book/plants/amh/text.2.md", "")
+    expect_no_report("book --check press", unlisted("plants/amh"))
+  })
+}
+
 type UnitName = water | plants | soil
 
 // Somebody saves a revision in one of the book's units.

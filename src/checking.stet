@@ -1,0 +1,65 @@
+// Checks each edition in a staged folder against today's book, and words the report.
+import io
+import printf
+import ./editions { Book }
+import ./hashing { Digests }
+import ./inspecting
+import ./judging { Finding, Problem }
+import ./outline { Language }
+
+pub data Verdict { code: Text, findings: List<Finding> }
+
+pub fn Verdict.is_fit(self) -> Bool { judging.is_fit(@findings) }
+
+// `book` was read from `folder`. Returns a verdict for each edition that's in `press`.
+pub fn check(folder: io.Folder, book: Book, press: io.Folder) -> List<Verdict> {
+  var in_book = Digests(), verdicts = List<Verdict>()
+  for staged in inspecting.inspect(press, book.languages) {
+    for path in judging.paths_to_compare(book, staged.record) {
+      if not in_book.has(path) { in_book[path] = hashing.digest_of(folder, path) }
+    }
+
+    findings = judging.judge(book, staged, in_book)
+    verdicts.push(Verdict { code: staged.record.code, findings })
+  }
+
+  verdicts
+}
+
+fn describe_problem(problem: Problem) -> Text {
+  match problem {
+    :missing => "missing: it isn't in the folder"
+    :altered => "altered: it isn't what was staged"
+    :dropped => "dropped: {outline.file_name} no longer puts it here"
+    :edited(id) => "edited: {id.label()} changed without a new number"
+    :blocker(line) => line
+    :replacement(id) => "replacement: {id.label()} would be staged now"
+    :extra => "extra: it wasn't staged"
+    :added => "added: {outline.file_name} now asks for it"
+  }
+}
+
+fn describe_edition(language: Language, verdicts: [Verdict]) -> List<Text> {
+  title = "{language.name} ({language.code})"
+  verdict =
+    verdicts.first_where(each => each.code == language.code) else return ["{title}: not staged"]
+
+  var lines: List<Text> = ["{title}: {if verdict.is_fit() { "fit" } else { "not fit" }} to print"]
+
+  // The sort is stable, so one path's findings stay in their order.
+  findings = verdict.findings.sorted_by(finding => finding.path)
+  for at, finding in findings {
+    if at == 0 or findings[at - 1].path != finding.path { lines.push("  {finding.path}") }
+    lines.push("    {describe_problem(finding.problem)}")
+  }
+
+  lines
+}
+
+pub fn describe(languages: [Language], verdicts: [Verdict]) -> Text {
+  var lines = languages.flat_map(language => describe_edition(language, verdicts) + [""])
+  lines.push("Fit to print: {verdicts.count(verdict => verdict.is_fit())} of {verdicts.size}")
+
+  // Names and notes come from other people, and could hold a terminal's escape codes.
+  lines.map(line => printf.replace_control_chars(line) + "\n").join("")
+}
