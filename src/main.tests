@@ -981,8 +981,87 @@ fn recorded_chain(unit: UnitName, world: model.World, name: model.Name) -> Text 
     .join("")
 }
 
-// Checks every staged file's place and contents, the records, and which units are said to block
-// each edition.
+// Puts "blocked" in place of each run of the blockers that the model has no words for.
+fn without_blockers(report: Str) -> List<Text> {
+  var lines = List<Text>()
+  for line in report.lines() {
+    word = line.cut(':').0.trim()
+    if word is not "stale" | "maybe stale" | "unapproved" | "unclear" | "missing" | "circular" {
+      lines.push(line)
+    } else if lines.last() != "    blocked" {
+      lines.push("    blocked")
+    }
+  }
+
+  lines
+}
+
+// The lines of a check's report about one unit of an edition that was staged from `earlier`.
+fn modeled_findings(
+  unit: UnitName,
+  names: [model.Name],
+  earlier: model.World,
+  today: model.World,
+  edited: [model.Name],
+) -> List<Text> {
+  folder = "  0{Int(unit) + 1}-{unit.name}"
+  var lines = today.rival_originals().map(rivals => {
+    listed = rivals.map(name => name.path()).join(", ")
+    "    originals: more than one folder has an original ({listed})"
+  })
+
+  if not lines.is_empty() { lines.insert(0, folder) }
+  for name in names.sorted_by(name => name.part.name) {
+    findings = today.findings(earlier, edited, names[0], name)
+    if not findings.is_empty() {
+      lines.push("{folder}/{name.part.name}{extension_of(unit, name)}")
+      lines.append(findings.map(finding => "    {finding}"))
+    }
+  }
+
+  lines
+}
+
+// Checks the report on a folder that was staged from `earlier`, and that it changes no file.
+fn expect_checked_as_modeled(
+  earlier: [model.World],
+  today: [model.World],
+  edited: [(UnitName, model.Name)],
+) {
+  var expected = List<Text>(), staged_count = 0, fit_count = 0
+  for language in [model.Language.ti, :am, :om] {
+    title = "{language.name} ({language.name})"
+    chapters = earlier.filter_map(world => world.edition(language))
+    if chapters.size < earlier.size {
+      expected.append(["{title}: not staged", ""])
+      continue
+    }
+
+    var lines = List<Text>()
+    for at, names in chapters {
+      unit = UnitName.all[at]
+      in_unit = edited.filter(change => change.0 == unit).map(change => change.1)
+      lines.append(modeled_findings(unit, names, earlier[at], today[at], in_unit))
+    }
+
+    if earlier == today and edited.is_empty() { expect lines.is_empty() }
+    is_fit = lines.all(line => not line.starts_with("    ") or line.contains("replacement:"))
+    expected.push("{title}: {if is_fit { "fit" } else { "not fit" }} to print")
+    expected.append(lines + [""])
+    staged_count += 1
+    if is_fit { fit_count += 1 }
+  }
+
+  files_before = main_host().edit_disk(disk => disk.files)
+  outcome = run_command("book --check press")
+  expect without_blockers(outcome.stdout)
+    == expected + ["Fit to print: {fit_count} of {staged_count}"]
+  expect outcome.exit_code == if fit_count == staged_count { 0 } else { 1 }
+  expect main_host().edit_disk(disk => disk.files) == files_before
+}
+
+// Checks every staged file's place and contents, the records, which units are said to block each
+// edition, and that the folder is then fit to print.
 fn expect_staged_as_modeled(worlds: [model.World]) {
   scenarios.run(main, autostart: false, () => {
     write_book(worlds)
@@ -1023,6 +1102,7 @@ fn expect_staged_as_modeled(worlds: [model.World]) {
 
     expect files_in("press") == expected.sorted()
     expect outcome.exit_code == exit_code
+    if not expected.is_empty() { expect_checked_as_modeled(worlds, worlds, []) }
   })
 }
 
@@ -1062,4 +1142,59 @@ test "one revision anywhere in a book of several units is staged as the model sa
   }
 
   expect_staged_as_modeled(worlds)
+}
+
+// What happens to a unit after staging. `row` picks one of its revisions.
+type Event = save(model.Step) | slip(row: u8, model.Slip) | rewrite(row: u8)
+type FewEvents = List<(UnitName, Event)> where it.size <= 6
+
+// Stages a book whose Amharic texts have a minor revision that nothing uses yet, and checks the
+// folder after these events.
+fn expect_events_checked_as_modeled(events: [(UnitName, Event)]) {
+  var earlier = finished_units()
+  for edit world in earlier {
+    world.apply(model.Step {
+      language: :am,
+      part: :text,
+      from: :am,
+      is_minor: true,
+      is_wordless: false,
+      mishap: none,
+    })
+  }
+
+  var today = copy earlier, edited = List<(UnitName, model.Name)>()
+  for (unit, event) in events {
+    edit world = today[Int(unit)]
+    match event {
+      :save(step) => if world.parts().has(step.part) { world.apply(step) }
+      :slip(row, slip) => world.slip(Int(row) % world.rows.size, slip)
+      :rewrite(row) => edited.push((unit, world.rows[Int(row) % world.rows.size].name))
+    }
+  }
+
+  scenarios.run(main, autostart: false, () => {
+    write_book(earlier)
+    expect run_command("book --out press").exit_code == 0
+    main_host().run_function(() => io.remove_tree("book"))
+    write_book(today)
+    for (unit, name) in edited {
+      if today[Int(unit)].has_bytes(name) {
+        write_file("book/{unit.name}/{name.path()}{extension_of(unit, name)}", "edited")
+      }
+    }
+
+    expect_checked_as_modeled(earlier, today, edited)
+  })
+}
+
+test "a check matches the model, whatever has happened to the book" (events: FewEvents)
+    with scenarios {
+  expect_events_checked_as_modeled(events)
+}
+
+test "one slip or edit in any of a unit's revisions is reported as the model says" with scenarios {
+  row = u8(each(0..12))
+  events = model.Slip.all.map(slip => Event.slip(row, slip)) + [Event.rewrite(row)]
+  expect_events_checked_as_modeled([(:water, each(events))])
 }

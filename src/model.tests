@@ -178,3 +178,60 @@ pub fn World.edition(self, language: Language) -> List<Name>? {
 
   names
 }
+
+// Somebody changes a revision that's already there.
+pub type Slip = approval | words | change | lost_note | deleted | emptied | newest_source
+
+// Each slip is undone by making it again, except that a source stays the newest.
+pub fn World.slip(edit self, at: Int, slip: Slip) {
+  var row = copy @rows[at]
+  match slip {
+    :approval => row.is_approved = not row.is_approved
+    :words => row.has_words = not (row.has_words and row.name.part.is_drawing())
+    :change => row.is_minor = not row.is_minor
+    :lost_note => row.has_note = not (row.has_note and row.has_file)
+    :deleted => row.has_file = not (row.has_file and row.has_note)
+    :emptied => row.is_empty = not row.is_empty
+    :newest_source => if row.source is some(source) {
+      row.source = Name { ..source, number: max(@newest(source.language, source.part), 1) }
+    }
+  }
+
+  @rows[at] = row
+}
+
+// What the ticket has a check say of `name`, which was staged from `earlier` along with `text`.
+// `edited` has the revisions whose bytes have changed. The preview's blockers are just "blocked".
+pub fn World.findings(self, earlier: World, edited: [Name], text: Name, name: Name) -> List<Text> {
+  var lines = earlier.chain(name)
+    .filter(link => edited.has(link) and earlier.has_bytes(link) and @has_bytes(link))
+    .map(link => "edited: {link.path()} changed without a new number")
+
+  if @good_original(name) is none { lines.push("blocked") }
+  if name.language != text.language {
+    for row in @rows.sorted_by(row => (Int(row.name.language), row.name.number)) {
+      if row.name.part == name.part
+          and (row.has_words or not row.has_note)
+          and (row.name == name or row.name.number == @newest(row.name.language, name.part)) {
+        lines.push("labeled: {row.name.path()} has words, so it can't be shared")
+      }
+    }
+  }
+
+  if name.part is :answers
+      and @good_original(text) is some(first)
+      and @good_original(name) is some(second)
+      and first != second {
+    lines.push(
+      "mismatched: {text.path()} goes back to {first.path()}, but {name.path()} to {second.path()}"
+    )
+  }
+
+  for chosen in @edition(text.language) else [] {
+    if chosen.part == name.part and chosen != name {
+      lines.push("replacement: {chosen.path()} would be staged now")
+    }
+  }
+
+  lines
+}
