@@ -885,6 +885,86 @@ test "a staged folder is checked again as the book and the folder change" with s
   })
 }
 
+// Expects these findings against the Amharic edition, and none against the other.
+fn expect_amharic_unfit(findings: Str) {
+  expect run_command("book --check press") == CommandResult {
+    exit_code: 1,
+    stdout: "Amharic (am): not fit to print\n{findings}\n\nAfaan Oromo (om): fit to print\n\n"
+      + "Tigrinya (ti): not staged\n\nFit to print: 1 of 2\n",
+  }
+}
+
+test "a link is never followed, even to the very files that were staged" with scenarios {
+  with_press(() => {
+    main_host().run_function(() => {
+      io.rename("press/am/01-plants", "press/am/.plants")
+      file_details.make_symlink(".plants", "press/am/01-plants")
+      io.remove("press/am/02-water/drop.md")
+      file_details.make_symlink("../../om/02-water/drop.md", "press/am/02-water/drop.md")
+    })
+
+    expect_amharic_unfit("""
+        01-plants
+          extra: it wasn't staged
+        01-plants/answers.md
+          missing: it isn't in the folder
+        01-plants/text.md
+          missing: it isn't in the folder
+        02-water/drop.md
+          altered: it isn't what was staged
+      """)
+  })
+}
+
+test "a folder in a file's place is an alteration, and what it holds is extra" with scenarios {
+  with_press(() => {
+    main_host().run_function(() => io.remove("press/am/01-plants/text.md"))
+    write_file("press/am/01-plants/text.md/\u{1b}[2J\n", "")
+    expect_amharic_unfit("""
+        01-plants/text.md
+          altered: it isn't what was staged
+        01-plants/text.md/\u{fffd}[2J\u{fffd}
+          extra: it wasn't staged
+      """)
+  })
+}
+
+test "an edit is found even if its note is lost, and a new extension isn't one" with scenarios {
+  with_press(() => {
+    main_host().run_function(() => {
+      io.rename("book/water/am/text.1.md", "book/water/am/text.1.odt")
+      io.remove("book/plants/om/text.1.note")
+    })
+
+    write_file("book/plants/om/text.1.md", "edited")
+    expect run_command("book --check press").stdout == """
+      Amharic (am): fit to print
+
+      Afaan Oromo (om): not fit to print
+        01-plants/text.md
+          edited: om/text.1 changed without a new number
+          unclear: om/text.1 has no note
+
+      Tigrinya (ti): not staged
+
+      Fit to print: 1 of 2
+
+      """
+  })
+}
+
+test "a file that a check can't read is named, and there's no report" with scenarios {
+  path = each("book/water/art/drop.1.md", "press/om/record.txt", "press/om/02-water/text.md")
+  with_press(() => {
+    main_host().run_function(() => file_details.chmod(system.any_path(path), 0))
+    expect_no_report("book --check press", "{path}: access is denied")
+  })
+}
+
+test "a check that's run during staging finds all of the editions or none" with scenarios {
+  with_book(() => scenarios.check_concurrent("book --out press", "book --check press"))
+}
+
 // Expects the check to end with just this message, and to change nothing.
 fn expect_no_report(arguments: Str, message: Str) {
   earlier = main_host().edit_disk(disk => disk.files)

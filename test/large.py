@@ -1,6 +1,7 @@
 #!/usr/bin/env python3
-# Stages a book far larger than a real one with the built program, $PROGRAM: 120 units in 6
-# languages, each translated from the one before, with one long history and one large drawing.
+# Stages and checks a book far larger than a real one with the built program, $PROGRAM: 120 units
+# in 6 languages, each translated from the one before, with one long history
+# and one large drawing.
 import filecmp
 import os
 import subprocess
@@ -43,6 +44,28 @@ assert len(list(Path("press").glob("*/*/*"))) == len(LANGUAGES) * len(UNITS) * l
 assert Path("press/l5/001-u0/text.txt").read_text() == f"book/u0/l5 text {LONG_HISTORY}"
 assert Path("press/l5/120-u119/answers.txt").read_text() == "book/u119/l5 answers 2"
 assert filecmp.cmp("book/u1/l5/d1.2.txt", "press/l5/002-u1/d1.txt", shallow=False)
+
+
+def check():
+    return subprocess.run([os.environ["PROGRAM"], "book", "--check", "press"], capture_output=True, text=True)
+
+
+fresh = check()
+assert fresh.returncode == 0
+assert fresh.stdout == "".join(f"{code} ({code}): fit to print\n\n" for code in LANGUAGES) + "Fit to print: 6 of 6\n"
+
+# One bit at the very end of the large drawing is enough, in the book or in the copy.
+for path in ["book/u1/l5/d1.2.txt", "press/l5/002-u1/d1.txt"]:
+    drawing = bytearray(Path(path).read_bytes())
+    drawing[-1] ^= 1
+    Path(path).write_bytes(drawing)
+
+changed = check()
+assert changed.returncode == 1
+assert changed.stdout.endswith(
+    "l5 (l5): not fit to print\n  002-u1/d1.txt\n    altered: it isn't what was staged\n"
+    "    edited: l5/d1.2 changed without a new number\n\nFit to print: 5 of 6\n"
+)
 
 # However many folders are unlisted, each is named.
 unlisted = [f"{unit}/x{n}" for unit in UNITS for n in range(20)]

@@ -47,6 +47,26 @@ mkdir second
 expect_exit 0 book --out second
 cmp book/water/ti/text.2.md second/ti/02-water/text.md
 
+# Both folders are still fit, and the record's digests are those that other tools give.
+expect_exit 0 book --check first
+grep -qF 'Tigrinya (ti): not staged' output
+expect_exit 0 book --check second
+grep -qxF 'Fit to print: 3 of 3' output
+digest() { python3 -c 'import hashlib, sys; print(hashlib.sha256(sys.stdin.buffer.read()).hexdigest())'; }
+grep -qxF "revision: am/text.2 $(digest < book/water/am/text.2.md)" second/ti/record.txt
+grep -qxF "checksum: $(sed '$d' second/ti/record.txt | digest)" second/ti/record.txt
+cmp first/om/record.txt second/om/record.txt
+
+# A pipe in place of a staged file or a record doesn't hang the check.
+rm second/ti/02-water/text.md
+mkfifo second/ti/02-water/text.md
+expect_exit 1 book --check second
+grep -qF "altered: it isn't what was staged" output
+rm second/ti/record.txt
+mkfifo second/ti/record.txt
+expect_exit 2 book --check second
+grep -qF 'second/ti has a damaged record.txt' output
+
 # A link doesn't get the output into the book, and a pipe in place of a note doesn't hang the run.
 ln -s book alias
 expect_exit 2 book --out alias/third
