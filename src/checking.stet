@@ -2,8 +2,9 @@
 import io
 import printf
 import ./editions { Book }
+import ./fitness
 import ./hashing { Digests }
-import ./inspecting
+import ./inspecting { Staged }
 import ./judging { Finding, Problem }
 import ./outline { Language }
 
@@ -11,10 +12,26 @@ pub data Verdict { code: Text, findings: List<Finding> }
 
 pub fn Verdict.is_fit(self) -> Bool { judging.is_fit(@findings) }
 
+spec fn is_verdict_on(verdict: Verdict, book: Book, staged: Staged) -> Bool {
+  verdict.code == staged.record.code and any judging.judge(_, _, in_book) returned _ {
+    verdict.is_fit() == fitness.is_fit_to_print(book, staged, in_book)
+  }
+}
+
 // `book` was read from `folder`. Returns a verdict for each edition that's in `press`.
 pub fn check(folder: io.Folder, book: Book, press: io.Folder) -> List<Verdict> {
+  claim if succeeds {
+    last inspecting.inspect returned found
+      and result.size == found.size
+      and every at, staged in found { is_verdict_on(result[at], book, staged) }
+  }
+
   var in_book = Digests(), verdicts = List<Verdict>()
-  for staged in inspecting.inspect(press, book.languages) {
+  inspected = inspecting.inspect(press, book.languages)
+  for at, staged in inspected {
+    invariant verdicts.size == at
+      and every done in 0..at { is_verdict_on(verdicts[done], book, inspected[done]) }
+
     for path in judging.paths_to_compare(book, staged.record) {
       if not in_book.has(path) { in_book[path] = hashing.digest_of(folder, path) }
     }

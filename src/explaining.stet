@@ -123,6 +123,8 @@ fn describe_rivals(originals: List<Id>) -> Text {
 
 // What blocks the unit in every edition.
 pub fn why_not_in_order(material: Material) -> List<Text> {
+  claim result.is_empty() == material.is_in_order()
+
   material.strays.map(describe_stray) + material.rival_originals().map(describe_rivals)
 }
 

@@ -88,12 +88,39 @@ pub fn History.is_labeled(self, part: Part) -> Bool {
   })
 }
 
+fn History.newest_in(self, series: Series) -> Id? {
+  claim every id: Id { (result == id) == (id.series == series and @is_newest(id)) }
+
+  @ids_in(series).first()
+}
+
+// Returns each folder's newest revision of the part.
+fn History.newest_of(self, part: Part) -> List<Id> {
+  claim every id in result { id.series.part == part and @is_newest(id) }
+  claim every id: Id {
+    if id.series.part == part and @is_newest(id) { result.has(id) }
+  }
+
+  @series_of(part).filter_map(series => @newest_in(series))
+}
+
 // Returns the revisions that keep this drawing from being shared, by folder and then number.
 // They're among itself and each folder's newest.
 pub fn History.labels_against(self, drawing: Id) -> List<Id> {
-  var ids = @series_of(drawing.series.part).filter_map(series => @ids_in(series).first())
+  claim result.is_empty()
+    == (@is_bare_everywhere(drawing.series.part)
+      and if @get(drawing) is not none {
+        @note_of(drawing.series, drawing.number) is some(note) and not note.has_words
+      })
+
+  var ids = @newest_of(drawing.series.part)
   if @get(drawing) is not none { ids.push_unique(drawing) }
-  ids.filter(id => not @is_wordless(id)).sorted_by(id => (id.series.language, id.number))
+  labeled = ids.filter(id => not @is_wordless(id))
+  prove labeled.is_empty() == every id: Id {
+    if ids.has(id) { @is_wordless(id) }
+  }
+
+  labeled.sorted_by(id => (id.series.language, id.number))
 }
 
 // The rules, for the claims. They share no code with what they judge.

@@ -1,6 +1,7 @@
 // Judges a staged edition against today's book.
 import ./editions { Book, Material }
 import ./explaining
+import ./fitness
 import ./hashing { Digests }
 import ./history { History }
 import ./inspecting { Staged }
@@ -30,6 +31,8 @@ fn findings_at(path: Str, problems: [Problem]) -> List<Finding> {
 }
 
 fn missing_or_altered(staged: Staged) -> List<Finding> {
+  claim is_fit(result) == fitness.is_unaltered(staged)
+
   staged.record.entries.values()
     .filter(entry => staged.digests.get(entry.path) != entry.digest)
     .map(entry => {
@@ -41,6 +44,8 @@ fn missing_or_altered(staged: Staged) -> List<Finding> {
 }
 
 fn extras(staged: Staged) -> List<Finding> {
+  claim is_fit(result) == fitness.has_nothing_extra(staged)
+
   recorded = staged.record.paths()
   staged.kinds.keys()
     .filter(path => staged.kinds.get(path) != :folder)
@@ -48,13 +53,33 @@ fn extras(staged: Staged) -> List<Finding> {
     .map(path => Finding { path, problem: :extra })
 }
 
-fn dropped(book: Book, record: Record) -> List<Finding> {
-  var wanted = Set<Place>()
-  for index, material in book.materials {
-    folder = layout.unit_folder(book, index)
-    wanted.extend(material.parts().map(part => Place { folder, part }))
+fn places_in(material: Material, folder: Text) -> List<Place> {
+  claim every place: Place {
+    result.has(place) == (place.folder == folder and fitness.has_part(material, place.part))
   }
 
+  material.parts().map(part => Place { folder, part })
+}
+
+fn wanted_places(book: Book) -> Set<Place> {
+  claim every place: Place { result.has(place) == fitness.is_asked_for(book, place) }
+
+  var wanted = Set<Place>()
+  for index, material in book.materials {
+    invariant every place: Place {
+      wanted.has(place) == any done in 0..index { fitness.is_place_in(book, done, place) }
+    }
+
+    wanted.extend(places_in(material, layout.unit_folder(book, index)))
+  }
+
+  wanted
+}
+
+fn dropped(book: Book, record: Record) -> List<Finding> {
+  claim is_fit(result) == fitness.has_nothing_dropped(book, record)
+
+  wanted = wanted_places(book)
   record.entries.values()
     .filter(entry => not wanted.has(entry.place()))
     .map(entry => Finding { path: entry.path, problem: :dropped })
@@ -64,9 +89,8 @@ fn dropped(book: Book, record: Record) -> List<Finding> {
 pub fn paths_to_compare(book: Book, record: Record) -> List<Text> {
   var paths = List<Text>()
   for index, material in book.materials {
-    folder = layout.unit_folder(book, index)
-    for part in material.parts() {
-      entry = record.entries.get(Place { folder, part }) else continue
+    for place in places_in(material, layout.unit_folder(book, index)) {
+      entry = record.entries.get(place) else continue
       for link in entry.chain() {
         if link.digest is not none { paths.append(material.paths_of(link.id)) }
       }
@@ -78,6 +102,8 @@ pub fn paths_to_compare(book: Book, record: Record) -> List<Text> {
 
 // The revision had a file then and has one now, but none with the same bytes.
 fn is_edited(material: Material, link: Link, in_book: Digests) -> Bool {
+  claim result == not fitness.is_unedited(material, link, in_book)
+
   digest = link.digest else return false
   paths = material.paths_of(link.id)
   not paths.is_empty() and paths.all(path => in_book.get(path) != digest)
@@ -93,6 +119,8 @@ fn mismatch(history: History, text: Id, answers: Id) -> Text? {
 
 // Why the entry's revision couldn't be staged today, even if the book still had its file.
 fn blockers(history: History, record: Record, entry: Entry) -> List<Text> {
+  claim result.is_empty() == fitness.meets_rules(history, record, entry)
+
   var lines = explaining.why_unsound(history, entry.id)
   if entry.id.series.language != record.code {
     lines.append(history.labels_against(entry.id).map(explaining.describe_labeled))
@@ -115,6 +143,8 @@ fn judge_place(
   chosen: [Id],
   in_book: Digests,
 ) -> List<Finding> {
+  claim is_fit(result) == fitness.is_filled(material, record, place, in_book)
+
   entry = record.entries.get(place) else return [Finding { path: place.label(), problem: :added }]
   edited = entry.chain().filter(link => is_edited(material, link, in_book))
   var problems = edited.map(link => Problem.edited(link.id))
@@ -126,7 +156,9 @@ fn judge_place(
   findings_at(entry.path, problems)
 }
 
-fn judge_unit(material: Material, record: Record, folder: Str, in_book: Digests) -> List<Finding> {
+fn judge_unit(material: Material, record: Record, folder: Text, in_book: Digests) -> List<Finding> {
+  claim is_fit(result) == fitness.has_unit(material, record, folder, in_book)
+
   chosen: List<Id> = match editions.make_chapter(material, record.code) {
     some(chapter) => chapter.picks().map(pick => pick.id)
     none => []
@@ -134,8 +166,13 @@ fn judge_unit(material: Material, record: Record, folder: Str, in_book: Digests)
 
   var findings =
     findings_at(folder, explaining.why_not_in_order(material).map(line => Problem.blocker(line)))
-  for part in material.parts() {
-    findings.append(judge_place(material, record, Place { folder, part }, chosen, in_book))
+  places = places_in(material, folder)
+  for at, place in places {
+    invariant is_fit(findings)
+      == (material.is_in_order()
+        and every done in 0..at { fitness.is_filled(material, record, places[done], in_book) })
+
+    findings.append(judge_place(material, record, place, chosen, in_book))
   }
 
   findings
@@ -144,8 +181,21 @@ fn judge_unit(material: Material, record: Record, folder: Str, in_book: Digests)
 // `in_book` has the digests of `paths_to_compare`. The findings for any one path are in the order
 // in which they're reported.
 pub fn judge(book: Book, staged: Staged, in_book: Digests) -> List<Finding> {
+  claim is_fit(result) == fitness.is_fit_to_print(book, staged, in_book)
+
   var findings = missing_or_altered(staged) + extras(staged) + dropped(book, staged.record)
+  spec was_fit = is_fit(findings)
   for index, material in book.materials {
+    invariant is_fit(findings)
+      == (was_fit and every done in 0..index {
+        fitness.has_unit(
+          book.materials[done],
+          staged.record,
+          layout.unit_folder(book, done),
+          in_book,
+        )
+      })
+
     findings.append(judge_unit(material, staged.record, layout.unit_folder(book, index), in_book))
   }
 

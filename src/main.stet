@@ -81,6 +81,19 @@ fn run(options: Options) -> Bool {
 
 // Returns whether every edition in `press` is fit to print.
 fn check(book: Path, press: Path) -> Bool {
+  claim never uses files except [files.read]
+
+  // What's reported, and what the exit code goes by, are the verdicts against the book that was
+  // read.
+  claim before checking.check(_, judged, _) {
+    last reading.survey returned found and identical(judged, found.book)
+  }
+
+  claim before checking.describe(_, shown) { last checking.check returned given and shown == given }
+  claim if succeeds {
+    last checking.check returned given and result == every verdict in given { verdict.is_fit() }
+  }
+
   folder = io.Folder.open_to_read(book)
   survey = reading.survey(folder)
   verdicts = checking.check(folder, survey.book, io.Folder.open_to_read(press))
@@ -89,6 +102,9 @@ fn check(book: Path, press: Path) -> Bool {
 }
 
 fn check_or_run(options: Options) -> Bool {
+  // A check changes nothing.
+  claim if options.check is not none { staging.stage never called }
+
   if options.check is some(press) { check(options.book.path(), press.path()) } else { run(options) }
 }
 

@@ -1,0 +1,94 @@
+// What it means to be fit to print, for the claims. Nothing here is run.
+import ./editions { Book, Material }
+import ./hashing { Digests }
+import ./history { History }
+import ./inspecting { Staged }
+import ./layout
+import ./records { Entry, Link, Place, Record }
+import ./revisions { Id, Part }
+
+pub spec fn is_unaltered(staged: Staged) -> Bool {
+  every _, entry in staged.record.entries { staged.digests.get(entry.path) == entry.digest }
+}
+
+pub spec fn has_nothing_extra(staged: Staged) -> Bool {
+  every path, kind in staged.kinds {
+    kind is :folder
+      or path == "record.txt"
+      or any _, entry in staged.record.entries { entry.path == path }
+  }
+}
+
+pub spec fn has_part(material: Material, part: Part) -> Bool {
+  match part {
+    :text | :answers => true
+    :drawing(name) => material.unit.drawings.has(name)
+  }
+}
+
+pub spec fn is_place_in(book: Book, index: Int, place: Place) -> Bool {
+  book.materials.get(index) is some(material)
+    and place.folder == layout.unit_folder(book, index)
+    and has_part(material, place.part)
+}
+
+pub spec fn is_asked_for(book: Book, place: Place) -> Bool {
+  any index in 0..book.materials.size { is_place_in(book, index, place) }
+}
+
+pub spec fn has_nothing_dropped(book: Book, record: Record) -> Bool {
+  every place, _ in record.entries { is_asked_for(book, place) }
+}
+
+// If the revision had a file then and has any now, one of them has the same digest.
+pub spec fn is_unedited(material: Material, link: Link, in_book: Digests) -> Bool {
+  if link.digest is some(digest) and not material.paths_of(link.id).is_empty() {
+    any path in material.paths_of(link.id) { in_book.get(path) == digest }
+  }
+}
+
+// `History.trace` is proved to find the sound chain whenever there is one.
+pub spec fn is_sound(history: History, id: Id) -> Bool { history.is_sound(history.trace(id).chain) }
+
+pub spec fn have_same_original(history: History, first: Id, second: Id) -> Bool {
+  history.trace(first).chain.last() == history.trace(second).chain.last()
+}
+
+// The entry's revision meets the rules for staging, whether or not the book still has its file.
+pub spec fn meets_rules(history: History, record: Record, entry: Entry) -> Bool {
+  is_sound(history, entry.id)
+    and (if entry.id.series.language != record.code {
+      history.note_of(entry.id.series, entry.id.number) is some(note)
+        and not note.has_words
+        and history.is_bare_everywhere(entry.id.series.part)
+    })
+    and if entry.id.series.part is :answers
+        and record.entries.get(Place { ..entry.place(), part: :text }) is some(text)
+        and is_sound(history, text.id) {
+          have_same_original(history, text.id, entry.id)
+        }
+}
+
+pub spec fn is_filled(material: Material, record: Record, place: Place, in_book: Digests) -> Bool {
+  record.entries.get(place) is some(entry)
+    and meets_rules(material.history, record, entry)
+    and is_unedited(material, Link { id: entry.id, digest: entry.digest }, in_book)
+    and every link in entry.sources { is_unedited(material, link, in_book) }
+}
+
+pub spec fn has_unit(material: Material, record: Record, folder: Text, in_book: Digests) -> Bool {
+  material.is_in_order() and every place: Place {
+    if place.folder == folder and has_part(material, place.part) {
+      is_filled(material, record, place, in_book)
+    }
+  }
+}
+
+pub spec fn is_fit_to_print(book: Book, staged: Staged, in_book: Digests) -> Bool {
+  is_unaltered(staged)
+    and has_nothing_extra(staged)
+    and has_nothing_dropped(book, staged.record)
+    and every index, material in book.materials {
+      has_unit(material, staged.record, layout.unit_folder(book, index), in_book)
+    }
+}
