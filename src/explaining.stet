@@ -36,7 +36,13 @@ fn describe(history: History, chain: [Id], flaw: Flaw) -> Text {
 
 // Goes by the notes alone, so it says nothing about the revision's file.
 pub fn why_unsound(history: History, id: Id) -> List<Text> {
+  claim result.is_empty() == history.has_sound_chain(id)
+
   traced = history.trace(id)
+  prove if traced.flaws.is_empty() {
+    history.goes_back_to(id, traced.chain[traced.chain.size - 1])
+  }
+
   traced.flaws.map(flaw => describe(history, traced.chain, flaw))
 }
 

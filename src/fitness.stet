@@ -47,16 +47,15 @@ pub spec fn is_unedited(material: Material, link: Link, in_book: Digests) -> Boo
   }
 }
 
-// `History.trace` is proved to find the sound chain whenever there is one.
-pub spec fn is_sound(history: History, id: Id) -> Bool { history.is_sound(history.trace(id).chain) }
-
 pub spec fn have_same_original(history: History, first: Id, second: Id) -> Bool {
-  history.trace(first).chain.last() == history.trace(second).chain.last()
+  any original: Id {
+    history.goes_back_to(first, original) and history.goes_back_to(second, original)
+  }
 }
 
 // The entry's revision meets the rules for staging, whether or not the book still has its file.
 pub spec fn meets_rules(history: History, record: Record, entry: Entry) -> Bool {
-  is_sound(history, entry.id)
+  history.has_sound_chain(entry.id)
     and (if entry.id.series.language != record.code {
       history.note_of(entry.id.series, entry.id.number) is some(note)
         and not note.has_words
@@ -64,7 +63,7 @@ pub spec fn meets_rules(history: History, record: Record, entry: Entry) -> Bool 
     })
     and if entry.id.series.part is :answers
         and record.entries.get(Place { ..entry.place(), part: :text }) is some(text)
-        and is_sound(history, text.id) {
+        and history.has_sound_chain(text.id) {
           have_same_original(history, text.id, entry.id)
         }
 }
@@ -91,4 +90,67 @@ pub spec fn is_fit_to_print(book: Book, staged: Staged, in_book: Digests) -> Boo
     and every index, material in book.materials {
       has_unit(material, staged.record, layout.unit_folder(book, index), in_book)
     }
+}
+
+// The record has this revision in the unit's folder, and nothing along its chain has been edited.
+pub spec fn has_copy(
+  material: Material,
+  record: Record,
+  folder: Text,
+  id: Id,
+  in_book: Digests,
+) -> Bool {
+  record.entries.get(Place { folder, part: id.series.part }) is some(entry)
+    and entry.id == id
+    and is_unedited(material, Link { id: entry.id, digest: entry.digest }, in_book)
+    and every link in entry.sources { is_unedited(material, link, in_book) }
+}
+
+pub spec fn has_chosen(record: Record, folder: Text, chosen: [Id]) -> Bool {
+  every id in chosen {
+    record.entries.get(Place { folder, part: id.series.part }) is some(entry) and entry.id == id
+  }
+}
+
+// The record has the very revisions that would be staged for the unit today.
+pub spec fn has_fresh_unit(
+  material: Material,
+  record: Record,
+  folder: Text,
+  in_book: Digests,
+) -> Bool {
+  editions.make_chapter(material, record.code) is some(chapter)
+    and every pick in chapter.files() { has_copy(material, record, folder, pick.id, in_book) }
+}
+
+pub spec fn is_freshly_staged(book: Book, staged: Staged, in_book: Digests) -> Bool {
+  is_unaltered(staged)
+    and has_nothing_extra(staged)
+    and has_nothing_dropped(book, staged.record)
+    and every index, material in book.materials {
+      has_fresh_unit(material, staged.record, layout.unit_folder(book, index), in_book)
+    }
+}
+
+// A check asks nothing of a revision that staging doesn't.
+pub proof fn staging_meets_rules(
+  material: Material,
+  record: Record,
+  place: Place,
+  in_book: Digests,
+) {
+  require has_fresh_unit(material, record, place.folder, in_book), has_part(material, place.part)
+  claim is_filled(material, record, place, in_book)
+
+  chapter = editions.make_chapter(material, record.code) else return
+  prove has_copy(material, record, place.folder, chapter.pair.text.id, in_book)
+  prove has_copy(material, record, place.folder, chapter.pair.answers.id, in_book)
+  prove material.history.goes_back_to(chapter.pair.text.id, chapter.pair.text.original)
+  prove material.history.goes_back_to(chapter.pair.answers.id, chapter.pair.answers.original)
+
+  if place.part is :drawing(name) and material.unit.drawings.find(name) is some(at) {
+    prove chapter.files()[at + 2] == chapter.drawings[at]
+    prove has_copy(material, record, place.folder, chapter.drawings[at].id, in_book)
+    prove material.history.goes_back_to(chapter.drawings[at].id, chapter.drawings[at].original)
+  }
 }

@@ -191,6 +191,17 @@ pub spec fn History.is_sound(self, chain: [Id]) -> Bool {
   chain.size > 0 and every at in 0..chain.size { @is_sound_link(chain[at], chain.get(at + 1)) }
 }
 
+// A sound chain leads from the revision to this original.
+pub spec fn History.goes_back_to(self, id: Id, original: Id) -> Bool {
+  any chain: List<Id> {
+    @is_sound(chain) and chain.first() == id and chain.last() == original
+  }
+}
+
+pub spec fn History.has_sound_chain(self, id: Id) -> Bool {
+  any original: Id { @goes_back_to(id, original) }
+}
+
 pub spec fn History.has_fair_sources(self) -> Bool {
   every id: Id {
     if @get(id) is some(:noted(note, _)) { notes.is_fair_source(id.series.part, note.source) }
@@ -324,6 +335,8 @@ pub fn History.trace(self, start: Id) -> Trace {
 
 // Returns the original that the revision goes back to, if nothing is wrong along the way.
 pub fn History.sound_original(self, id: Id) -> Id? {
+  claim every original: Id { (result == original) == @goes_back_to(id, original) }
+
   traced = @trace(id)
   if traced.flaws.is_empty() { traced.chain.last() } else { none }
 }

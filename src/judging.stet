@@ -32,6 +32,7 @@ fn findings_at(path: Str, problems: [Problem]) -> List<Finding> {
 
 fn missing_or_altered(staged: Staged) -> List<Finding> {
   claim is_fit(result) == fitness.is_unaltered(staged)
+  claim is_fit(result) == result.is_empty()
 
   staged.record.entries.values()
     .filter(entry => staged.digests.get(entry.path) != entry.digest)
@@ -45,6 +46,7 @@ fn missing_or_altered(staged: Staged) -> List<Finding> {
 
 fn extras(staged: Staged) -> List<Finding> {
   claim is_fit(result) == fitness.has_nothing_extra(staged)
+  claim is_fit(result) == result.is_empty()
 
   recorded = staged.record.paths()
   staged.kinds.keys()
@@ -78,6 +80,7 @@ fn wanted_places(book: Book) -> Set<Place> {
 
 fn dropped(book: Book, record: Record) -> List<Finding> {
   claim is_fit(result) == fitness.has_nothing_dropped(book, record)
+  claim is_fit(result) == result.is_empty()
 
   wanted = wanted_places(book)
   record.entries.values()
@@ -144,6 +147,7 @@ fn judge_place(
   in_book: Digests,
 ) -> List<Finding> {
   claim is_fit(result) == fitness.is_filled(material, record, place, in_book)
+  claim if is_fit(result) and fitness.has_chosen(record, place.folder, chosen) { result.is_empty() }
 
   entry = record.entries.get(place) else return [Finding { path: place.label(), problem: :added }]
   edited = entry.chain().filter(link => is_edited(material, link, in_book))
@@ -158,11 +162,15 @@ fn judge_place(
 
 fn judge_unit(material: Material, record: Record, folder: Text, in_book: Digests) -> List<Finding> {
   claim is_fit(result) == fitness.has_unit(material, record, folder, in_book)
+  claim if fitness.has_fresh_unit(material, record, folder, in_book) { result.is_empty() }
 
+  spec is_fresh = fitness.has_fresh_unit(material, record, folder, in_book)
   chosen: List<Id> = match editions.make_chapter(material, record.code) {
     some(chapter) => chapter.picks().map(pick => pick.id)
     none => []
   }
+
+  prove if is_fresh { fitness.has_chosen(record, folder, chosen) }
 
   var findings =
     findings_at(folder, explaining.why_not_in_order(material).map(line => Problem.blocker(line)))
@@ -171,6 +179,12 @@ fn judge_unit(material: Material, record: Record, folder: Text, in_book: Digests
     invariant is_fit(findings)
       == (material.is_in_order()
         and every done in 0..at { fitness.is_filled(material, record, places[done], in_book) })
+
+    invariant if is_fresh { findings.is_empty() }
+
+    prove if is_fresh { fitness.is_filled(material, record, place, in_book) } by {
+      fitness.staging_meets_rules(material, record, place, in_book)
+    }
 
     findings.append(judge_place(material, record, place, chosen, in_book))
   }
@@ -182,6 +196,7 @@ fn judge_unit(material: Material, record: Record, folder: Text, in_book: Digests
 // in which they're reported.
 pub fn judge(book: Book, staged: Staged, in_book: Digests) -> List<Finding> {
   claim is_fit(result) == fitness.is_fit_to_print(book, staged, in_book)
+  claim if fitness.is_freshly_staged(book, staged, in_book) { result.is_empty() }
 
   var findings = missing_or_altered(staged) + extras(staged) + dropped(book, staged.record)
   spec was_fit = is_fit(findings)
@@ -195,6 +210,8 @@ pub fn judge(book: Book, staged: Staged, in_book: Digests) -> List<Finding> {
           in_book,
         )
       })
+
+    invariant if fitness.is_freshly_staged(book, staged, in_book) { findings.is_empty() }
 
     findings.append(judge_unit(material, staged.record, layout.unit_folder(book, index), in_book))
   }

@@ -36,6 +36,10 @@ spec fn was_edition_copied(edition: Edition) -> Bool {
   every index in 0..edition.chapters.size { was_chapter_copied(edition, index) }
 }
 
+spec fn was_recorded(edition: Edition) -> Bool {
+  any save_record(_, record) returned _ { record.code == edition.language.code }
+}
+
 fn copy_file(folder: io.Folder, edit tree: file_trees.TreeWriter, from: Str, to: Str) -> Digest {
   source = folder.open(from)
   var digest = ""
@@ -50,6 +54,9 @@ fn link_source(folder: io.Folder, material: Material, id: Id, edit known: Digest
 }
 
 fn save_record(edit tree: file_trees.TreeWriter, record: Record) {
+  claim file_trees.TreeWriter.add_file.calls.size <= 1
+  claim before file_trees.TreeWriter.add_file(_, path, _, _) { path == "{record.code}/record.txt" }
+
   tree.add_file("{record.code}/{records.file_name}", add => add(record.encode()))
 }
 
@@ -61,7 +68,7 @@ fn copy_editions(
 ) {
   proved require layout.are_well_named(complete)
   claim if succeeds {
-    every edition in complete { was_edition_copied(edition) }
+    every edition in complete { was_edition_copied(edition) and was_recorded(edition) }
   }
 
   var known = Digests()
@@ -113,11 +120,15 @@ pub fn stage(folder: io.Folder, book: Book, complete: [Edition], out: Path) {
     }
   }
 
+  // All else that it adds is those editions' records.
   claim never uses file_trees.TreeWriter.add_file except [copy_file, save_record]
+  claim before save_record(_, record) {
+    any edition in complete { record.code == edition.language.code }
+  }
 
   // None is left out.
   claim if succeeds {
-    every edition in complete { was_edition_copied(edition) }
+    every edition in complete { was_edition_copied(edition) and was_recorded(edition) }
   }
 
   file_trees.save_tree_with(
