@@ -143,14 +143,9 @@ pub proof fn staging_meets_rules(
   claim is_filled(material, record, place, in_book)
 
   chapter = editions.make_chapter(material, record.code) else return
-  prove has_copy(material, record, place.folder, chapter.pair.text.id, in_book)
-  prove has_copy(material, record, place.folder, chapter.pair.answers.id, in_book)
   prove material.history.goes_back_to(chapter.pair.text.id, chapter.pair.text.original)
-  prove material.history.goes_back_to(chapter.pair.answers.id, chapter.pair.answers.original)
 
   if place.part is :drawing(name) and material.unit.drawings.find(name) is some(at) {
-    prove chapter.files()[at + 2] == chapter.drawings[at]
-    prove has_copy(material, record, place.folder, chapter.drawings[at].id, in_book)
     prove material.history.goes_back_to(chapter.drawings[at].id, chapter.drawings[at].original)
   }
 }

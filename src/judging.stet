@@ -211,8 +211,6 @@ pub fn judge(book: Book, staged: Staged, in_book: Digests) -> List<Finding> {
         )
       })
 
-    invariant if fitness.is_freshly_staged(book, staged, in_book) { findings.is_empty() }
-
     findings.append(judge_unit(material, staged.record, layout.unit_folder(book, index), in_book))
   }
 

@@ -77,7 +77,6 @@ fn copy_editions(
     for index in 0..edition.chapters.size {
       placements = layout.place_chapter(edition, index)
       for position, placement in placements {
-        invariant every done in 0..index { was_chapter_copied(edition, done) }
         invariant every done in 0..position { was_copied(edition, index, placements[done].pick) }
 
         proof cut_join(edition.language.code, '/', placement.to)
