@@ -1,11 +1,12 @@
 # Notes
 
 ## Open questions about the spec
-- **Is a revision edited if it now has two files?** Only if neither has the recorded bytes. It's unclear
-  either way, and that's reported too.
-- **What about a hidden folder or a link beside the staged editions?** Both are ignored, like loose
-  files. So an edition whose folder was replaced by a link is `not staged`, and doesn't change the exit
-  code. The alternative is to refuse such a link.
+- **May a kept revision be staged once it's stale or unapproved, or has no partner from the same source
+  revision?** No. Rules 1, 2 and 4 outrank a `keep` line, so the edition is blocked with the usual line,
+  and no other revision stands in. A kept revision only outlasts minor changes.
+- **May keeping the text hold back the answers, or the other way round?** Yes, since rule 4 pairs them.
+  The part that isn't kept gets its newest revision that fits, and the preview says why a newer one was
+  passed over.
 
 ## Rules that must always hold
 1. Nothing is staged unless it's approved, along with everything that it was made from.
@@ -20,15 +21,22 @@
 8. No edition is given another folder's bare drawing while any folder's newest version of it has labels.
 9. In all complete editions, each text or drawing goes back to the same folder's original.
 10. An edition is called fit to print only if it's whole, is byte for byte what was staged, and its
-    revisions meet every rule for staging today, except that their files may be gone from the book.
+    revisions meet every rule for staging today, except that their files may be gone from the book, and
+    that a `keep` line may name another revision.
 11. A folder just staged from an unchanged book is fit to print, with no findings.
 12. A check changes nothing.
+13. An edition is never staged with any other revision of a part that's kept for it.
+14. A book without `keep` lines is previewed and staged as it was before there were any.
 
 ## Other rules
 - A substantive revision counts from the moment that it's in the book's folder, approved or not. The
   revisions before it and all that was made from them are then out of date, even in its own language.
 - The newest usable text that has usable answers is chosen, and then the newest of those answers. The
-  preview says why a newer revision was passed over.
+  preview says why a newer revision was passed over. Where a part is kept, only that revision counts.
+- A `keep` line has no extension, so `om/text.1.md` is refused. Its number may have leading zeros, as a
+  file's may. A mistake in it is reported only once the other lines of book.txt have none.
+- An edition whose kept drawing can't be used doesn't share another folder's, and the preview says only
+  what's wrong with the kept one.
 - A language's own drawing comes before a shared one. Among shared ones, the first language in
   alphabetical order wins, and then its newest revision.
 - A revision number that's skipped counts as a substantive revision of those before it. But for the rule
@@ -59,7 +67,10 @@
   there removes it.
 - A record is damaged if any byte of it differs from what staging wrote, even a line ending, or if it
   isn't a plain file. Each folder that a check refuses gets a line of its own.
-- A revision that's now unclear is still compared with the record, so it can be `edited` as well.
+- A link beside the staged editions gets the check refused if its name is an edition's code, wherever it
+  leads. Other links and hidden folders there are ignored.
+- A revision that's now unclear is still compared with the record, so it can be `edited` as well. If it
+  has two files, it's `edited` only if neither has the recorded bytes.
 - A shared drawing's own revision prevents sharing once it has words or is unclear, even if it isn't its
   folder's newest.
 - A pipe or a device in an edition's folder is `extra`, and an empty folder isn't. If a link stands in
