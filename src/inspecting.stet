@@ -14,6 +14,7 @@ pub data Staged { record: Record, kinds: Map<Text, FileKind>, digests: Digests }
 pub table Fault | message: Str {
   no_edition    | "holds no edition"
   unlisted      | "is the folder of no edition in book.txt"
+  link          | "is a link in place of an edition's folder"
   no_record     | "has no record.txt"
   damaged       | "has a damaged record.txt"
   misplaced     | "has another edition's record.txt"
@@ -22,8 +23,12 @@ pub table Fault | message: Str {
 // Each fault comes with its folder's path.
 pub data Refusal { faults: List<(Text, Fault)> }
 
+fn is_edition(languages: [Language], name: Str) -> Bool {
+  languages.any(language => language.code == name)
+}
+
 fn read_record(press: io.Folder, languages: [Language], code: Str) -> Record {
-  if not languages.any(language => language.code == code) { fail Fault.unlisted }
+  if not is_edition(languages, code) { fail Fault.unlisted }
 
   path = "{code}/{records.file_name}"
   stat = press.stat(path) else fail Fault.no_record
@@ -54,6 +59,10 @@ fn read_edition(press: io.Folder, record: Record) -> Staged {
 pub fn inspect(press: io.Folder, languages: [Language]) -> List<Staged> {
   var found = List<Record>(), faults = List<(Text, Fault)>()
   for entry in press.list() {
+    if entry.stat.kind is :link and is_edition(languages, entry.name) {
+      faults.push((press.name_of(entry.name), :link))
+    }
+
     if entry.stat.kind is not :folder or reading.is_hidden(entry.name) { continue }
     record = read_record(press, languages, entry.name) catch Fault(fault) {
       faults.push((press.name_of(entry.name), fault))

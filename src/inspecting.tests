@@ -43,13 +43,22 @@ test "all that isn't hidden is listed, and only what was recorded is read" {
     == ["01-a/text.md {digest_of("Plants need light.")}"]
 }
 
-test "files, links and hidden folders beside the editions are ignored" {
+test "files, other links and hidden folders beside the editions are ignored" {
   io.save("press/om", "")
-  file_details.make_symlink("am", "press/ti")
+  file_details.make_symlink("am", "press/{each("fr", "Ti", ".ti")}")
   io.make_folders("press/.Trashes")
   expect inspected().map(staged => staged.record.code) == ["am"]
   io.remove_tree("press/am")
   expect faults() == [("press", :no_edition)]
+}
+
+test "a link with an edition's code is refused, wherever it leads, along with the other faults" {
+  file_details.make_symlink(each("am", "am/record.txt", "nothing", "ti", ".."), "press/ti")
+  expect faults() == [("press/ti", :link)]
+  io.remove_tree("press/am")
+  expect faults() == [("press/ti", :link)]
+  io.make_folders("press/om")
+  expect faults() == [("press/om", :no_record), ("press/ti", :link)]
 }
 
 test "every folder that can't be judged is named" {

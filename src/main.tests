@@ -999,6 +999,17 @@ test "there's no report on a refused book, or on a folder that can't be judged" 
   })
 }
 
+test "there's no report if a link stands in for an edition's folder" with scenarios {
+  with_press(() => {
+    main_host().run_function(() => {
+      io.rename("press/om", "press/.om")
+      file_details.make_symlink(".om", "press/om")
+    })
+
+    expect_no_report("book --check press", "press/om is a link in place of an edition's folder")
+  })
+}
+
 type UnitName = water | plants | soil
 
 // Somebody saves a revision in one of the book's units.
