@@ -9,7 +9,7 @@ pub data Pick { id: Id, file: Text, chain: List<Id>, original: Id }
 pub data Pair { text: Pick, answers: Pick }
 
 pub spec fn is_usable(history: History, pick: Pick) -> Bool {
-  history.get(pick.id) is some(:noted(_, :kept(file)))
+  history.get(pick.id) is some(:noted(_, :present(file)))
     and file == pick.file
     and pick.chain.first() == pick.id
     and pick.chain.last() == pick.original
@@ -56,7 +56,7 @@ fn pick_if_usable(history: History, id: Id) -> Pick? {
     if pick.id == id and is_usable(history, pick) { result == pick }
   }
 
-  :noted(_, :kept(file)) = try history.get(id) else return none
+  :noted(_, :present(file)) = try history.get(id) else return none
   traced = history.trace(id)
   if not traced.flaws.is_empty() { return none }
   Pick { id, file, chain: traced.chain, original: traced.chain[traced.chain.size - 1] }

@@ -111,7 +111,7 @@ pub fn Material.parts(self) -> List<Part> {
 // revision may have several.
 pub fn Material.paths_of(self, id: Id) -> List<Text> {
   match @history.get(id) {
-    some(:noted(_, :kept(file))) => ["{@unit.name}/{file}"]
+    some(:noted(_, :present(file))) => ["{@unit.name}/{file}"]
     some(:unclear(_, files)) => files.map(file => "{@unit.name}/{file}")
     some(:noted(_, :deleted | :empty)) | none => []
   }

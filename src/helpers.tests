@@ -22,7 +22,7 @@ pub fn history_of(lines: [Str]) -> History {
       has_words: not words.has("wordless"),
     }
 
-    var file = File.kept("{words[0]}.md")
+    var file = File.present("{words[0]}.md")
     if words.has("deleted") { file = :deleted }
     if words.has("empty") { file = :empty }
     made.put(

@@ -3,7 +3,7 @@ import ./notes { Note }
 import ./revisions { Id, Number, Part, Series }
 
 // `path` is in the unit's folder.
-pub type File = kept(path: Text) | deleted | empty
+pub type File = present(path: Text) | deleted | empty
 
 pub type Revision =
   // A note still records its revision after the file is deleted.

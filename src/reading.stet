@@ -41,7 +41,7 @@ spec fn is_named_for(path: Str, id: Id) -> Bool {
 // for it too. Its source is one that its part can come from.
 spec fn was_read_as(id: Id, revision: Revision) -> Bool {
   if revision is :noted(note, file) {
-    (if file is :kept(path) { is_named_for(path, id) and not path.ends_with(notes.suffix) })
+    (if file is :present(path) { is_named_for(path, id) and not path.ends_with(notes.suffix) })
       and notes.is_fair_source(id.series.part, note.source)
       and any io.Folder.read(_, path, _) returned contents {
         is_named_for(path, id)
@@ -53,7 +53,7 @@ spec fn was_read_as(id: Id, revision: Revision) -> Bool {
 
 // If the revision has a file that could be staged, that was listed as having something in it.
 spec fn has_no_empty_file(revision: Revision, entries: [io.Entry]) -> Bool {
-  if revision is :noted(_, :kept(path)) {
+  if revision is :noted(_, :present(path)) {
     any entry in entries { entry.name == path and entry.stat.size > 0 }
   }
 }
@@ -91,7 +91,7 @@ fn read_revision(folder: io.Folder, id: Id, entries: [io.Entry]) -> Revision {
     return :unclear("has a mistake in its note ({mistake.describe()})", files)
   }
 
-  if files.first() is some(path) { return :noted(note, :kept(path)) }
+  if files.first() is some(path) { return :noted(note, :present(path)) }
   :noted(note, if all_files.is_empty() { :deleted } else { :empty })
 }
 

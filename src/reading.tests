@@ -21,7 +21,7 @@ fn surveyed() -> Survey { survey(io.Folder.open_to_read("book")) }
 fn revision(name: Str) -> Revision? { surveyed().book.materials[0].history.get(id(name)) }
 
 test "a file is matched with its note, and a unit with no folder has no revisions" {
-  expect revision("am/text.1") == :noted(approved, :kept("am/text.1.md"))
+  expect revision("am/text.1") == :noted(approved, :present("am/text.1.md"))
   expect surveyed().book.materials[1].history.series.is_empty()
   expect surveyed().ignored.is_empty()
 }
@@ -37,7 +37,7 @@ test "an empty file is never a revision's file, but one byte is enough" {
   io.save("book/plants/am/text.1.odt", "")
   expect revision("am/text.1") == :noted(approved, :empty)
   io.save("book/plants/am/text.1.odt", "\n")
-  expect revision("am/text.1") == :noted(approved, :kept("am/text.1.odt"))
+  expect revision("am/text.1") == :noted(approved, :present("am/text.1.odt"))
 }
 
 test "a revision is unclear without one good note" {
@@ -82,7 +82,7 @@ test "a note with an altered ending is still a stray if it fits nothing" {
 test "a file isn't a note just because that word is in its path" {
   io.rename("book/plants/am/text.1.md", "book/plants/am/text.1.notebook")
   Fs.files["book/plants/{each("note", "am/note.md", "am/footnote.md")}"] = []
-  expect revision("am/text.1") == :noted(approved, :kept("am/text.1.notebook"))
+  expect revision("am/text.1") == :noted(approved, :present("am/text.1.notebook"))
   expect surveyed().book.materials[0].strays.is_empty()
   Fs.files["book/plants/my.note.files/a.md"] = []
   expect surveyed() fails Refusal { misfiled: [:folder("plants/my.note.files")] }
