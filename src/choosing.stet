@@ -1,5 +1,6 @@
 // Chooses the files that make up one unit in one language.
 import ./history { History, keeps_its_part }
+import ./outline { Keeps }
 import ./revisions { Id, Series }
 
 // A revision that may be staged. `file` is its path in the unit's folder, and `chain` leads from
@@ -16,17 +17,33 @@ pub spec fn is_usable(history: History, pick: Pick) -> Bool {
     and history.is_sound(pick.chain)
 }
 
-pub spec fn is_fit_pair(history: History, language: Text, pair: Pair) -> Bool {
+// If the revision's part is kept for this language's edition, it's the very one that's kept.
+pub spec fn is_as_kept(keeps: Keeps, language: Text, id: Id) -> Bool {
+  if keeps.get(Series { language, part: id.series.part }) is some(number) {
+    id.series.language == language and id.number == number
+  }
+}
+
+pub spec fn is_fit_pair(history: History, keeps: Keeps, language: Text, pair: Pair) -> Bool {
   pair.text.id.series == Series { language, part: :text }
     and pair.answers.id.series == Series { language, part: :answers }
     and is_usable(history, pair.text)
     and is_usable(history, pair.answers)
     and pair.text.original == pair.answers.original
+    and is_as_kept(keeps, language, pair.text.id)
+    and is_as_kept(keeps, language, pair.answers.id)
 }
 
-pub spec fn is_fit_drawing(history: History, language: Text, name: Text, pick: Pick) -> Bool {
+pub spec fn is_fit_drawing(
+  history: History,
+  keeps: Keeps,
+  language: Text,
+  name: Text,
+  pick: Pick,
+) -> Bool {
   pick.id.series.part == :drawing(name)
     and is_usable(history, pick)
+    and is_as_kept(keeps, language, pick.id)
     and history.note_of(pick.id.series, pick.id.number) is some(note)
     and if pick.id.series.language != language {
       not note.has_words and history.is_bare_everywhere(:drawing(name))
@@ -63,7 +80,7 @@ fn pick_if_usable(history: History, id: Id) -> Pick? {
 }
 
 // Newest first.
-pub fn usable_in(history: History, series: Series) -> List<Pick> {
+fn usable_in(history: History, series: Series) -> List<Pick> {
   claim every pick in result { pick.id.series == series and is_usable(history, pick) }
   claim every pick: Pick {
     if pick.id.series == series and is_usable(history, pick) { result.has(pick) }
@@ -76,17 +93,42 @@ pub fn usable_in(history: History, series: Series) -> List<Pick> {
   history.ids_in(series).filter_map(id => pick_if_usable(history, id))
 }
 
+spec fn is_candidate(history: History, keeps: Keeps, series: Series, pick: Pick) -> Bool {
+  pick.id.series == series
+    and is_usable(history, pick)
+    and is_as_kept(keeps, series.language, pick.id)
+}
+
+// What an edition may have of a part from its own folder, newest first. If a revision is kept,
+// that's the only one, and it still has to be usable.
+pub fn candidates(history: History, keeps: Keeps, own: Series) -> List<Pick> {
+  claim every pick in result { is_candidate(history, keeps, own, pick) }
+  claim every pick: Pick {
+    if is_candidate(history, keeps, own, pick) { result.has(pick) }
+  }
+
+  claim every j in 0..result.size {
+    every i in 0..j { result[i].id.number >= result[j].id.number }
+  }
+
+  number = keeps.get(own) else return usable_in(history, own)
+  kept = pick_if_usable(history, Id { series: own, number }) else return []
+  [kept]
+}
+
 // Returns the newest text that has answers from the same source revision, and the newest of those.
-pub fn choose_pair(history: History, language: Text) -> Pair? {
-  claim if result is some(pair) { is_fit_pair(history, language, pair) }
+pub fn choose_pair(history: History, keeps: Keeps, language: Text) -> Pair? {
+  claim if result is some(pair) { is_fit_pair(history, keeps, language, pair) }
 
   // If any pair is fit, one is chosen, and no fit pair is newer.
   claim every other: Pair {
-    if is_fit_pair(history, language, other) { result is some(pair) and is_as_new(pair, other) }
+    if is_fit_pair(history, keeps, language, other) {
+      result is some(pair) and is_as_new(pair, other)
+    }
   }
 
-  all_answers = usable_in(history, Series { language, part: :answers })
-  for text in usable_in(history, Series { language, part: :text }) {
+  all_answers = candidates(history, keeps, Series { language, part: :answers })
+  for text in candidates(history, keeps, Series { language, part: :text }) {
     if all_answers.first_where(each => each.original == text.original) is some(answers) {
       return Pair { text, answers }
     }
@@ -96,22 +138,20 @@ pub fn choose_pair(history: History, language: Text) -> Pair? {
 }
 
 // Returns the language's own drawing if that's usable. Otherwise it returns one without words,
-// unless some folder shows that the drawing is meant to have labels.
-pub fn choose_drawing(history: History, language: Text, name: Text) -> Pick? {
-  claim if result is some(pick) { is_fit_drawing(history, language, name, pick) }
+// unless one of its own is kept, or some folder shows that the drawing is meant to have labels.
+pub fn choose_drawing(history: History, keeps: Keeps, language: Text, name: Text) -> Pick? {
+  claim if result is some(pick) { is_fit_drawing(history, keeps, language, name, pick) }
 
   // If any drawing is fit, one is chosen, and no fit drawing should have come before it.
   claim every other: Pick {
-    if is_fit_drawing(history, language, name, other) {
+    if is_fit_drawing(history, keeps, language, name, other) {
       result is some(pick) and is_as_good(language, pick.id, other.id)
     }
   }
 
-  if usable_in(history, Series { language, part: :drawing(name) }).first() is some(own) {
-    return own
-  }
-
-  if history.is_labeled(:drawing(name)) { return none }
+  own = Series { language, part: :drawing(name) }
+  if candidates(history, keeps, own).first() is some(pick) { return pick }
+  if keeps.has(own) or history.is_labeled(:drawing(name)) { return none }
   choose_shared(history, name)
 }
 

@@ -1,7 +1,7 @@
-import ./helpers { history_of }
+import ./helpers { history_of, keeps_of }
 
 // Returns the text and the answers that are chosen for Afaan Oromo.
-fn pair_from(lines: [Str]) -> Text {
+fn pair_from(lines: [Str], kept: [Str] = []) -> Text {
   var all_lines: List<Str> = [
     "am/text.1 original",
     "am/answers.1 am/text.1",
@@ -10,7 +10,7 @@ fn pair_from(lines: [Str]) -> Text {
   ]
 
   all_lines.extend(lines)
-  pair = choose_pair(history_of(all_lines), "om") else return "none"
+  pair = choose_pair(history_of(all_lines), keeps_of(kept), "om") else return "none"
   "{pair.text.id.label()} {pair.answers.id.label()}"
 }
 
@@ -48,8 +48,41 @@ test "revision 10 is newer than revision 9" {
     == "om/text.10 om/answers.1"
 }
 
-fn leaf_from(lines: [Str]) -> Text {
-  pick = choose_drawing(history_of(lines), "ti", "leaf") else return "none"
+const two_pairs: List<Str> = [
+  "om/text.1 am/text.1",
+  "om/answers.1 am/answers.1",
+  "om/text.2 am/text.2 minor",
+  "om/answers.2 am/answers.2 minor",
+]
+
+test "a kept text or kept answers get the newest partner from the same source revision" {
+  lines = two_pairs + ["om/text.3 am/text.1 minor", "om/answers.3 am/answers.1 minor"]
+  expect pair_from(two_pairs, [each("om/text.1", "om/answers.1")]) == "om/text.1 om/answers.1"
+  expect pair_from(lines, ["om/text.1"]) == "om/text.1 om/answers.3"
+  expect pair_from(lines, ["om/answers.1"]) == "om/text.3 om/answers.1"
+  expect pair_from(lines, ["om/text.1", "om/answers.1"]) == "om/text.1 om/answers.1"
+  expect pair_from(lines, ["om/text.1", "om/answers.2"]) == "none"
+}
+
+test "a kept revision has to be usable, and no other stands in for it" {
+  expect pair_from(two_pairs, [each("om/text.7", "om/answers.7")]) == "none"
+  flawed = each(
+    "om/text.1 am/text.1 draft",
+    "om/text.1 am/text.1 deleted",
+    "om/text.1 am/text.1 empty",
+    "om/text.1 am/text.1 unclear",
+    "om/text.2 am/text.2",
+    "am/text.2 original",
+  )
+
+  expect pair_from(two_pairs + [flawed]) == "om/text.2 om/answers.2"
+  expect pair_from(two_pairs + [flawed], ["om/text.1"]) == "none"
+}
+
+expect pair_from(two_pairs, ["am/text.1", "ti/answers.1"]) == "om/text.2 om/answers.2"
+
+fn leaf_from(lines: [Str], kept: [Str] = []) -> Text {
+  pick = choose_drawing(history_of(lines), keeps_of(kept), "ti", "leaf") else return "none"
   pick.id.label()
 }
 
@@ -97,4 +130,13 @@ test "any folder's newest revision stops the sharing unless it says it has no wo
   lines: List<Str> = ["art/leaf.1 original wordless", "art/leaf.2 original wordless"]
   expect leaf_from(lines + ["{folder}/leaf.1 {state} wordless"]) == "art/leaf.2"
   expect leaf_from(lines + ["{folder}/leaf.1 {state} {each("", "wordless unclear")}"]) == "none"
+}
+
+test "a kept drawing is the only one for its edition, and is nothing to the others" {
+  shared: List<Str> = ["am/leaf.1 original wordless", "am/leaf.2 original wordless minor"]
+  own: List<Str> = ["ti/leaf.1 am/leaf.1 wordless", "ti/leaf.2 am/leaf.1 wordless minor"]
+  expect leaf_from(shared + own, ["ti/leaf.1"]) == "ti/leaf.1"
+  expect leaf_from(shared + own + ["ti/leaf.1 am/leaf.1 wordless draft"], ["ti/leaf.1"]) == "none"
+  expect leaf_from(shared, ["ti/leaf.1"]) == "none"
+  expect leaf_from(shared, [each("am/leaf.1", "am/leaf.7", "ti/root.1")]) == "am/leaf.2"
 }

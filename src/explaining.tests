@@ -1,8 +1,8 @@
-import ./helpers { history_of }
+import ./helpers { history_of, keeps_of }
 import ./outline { Unit }
 
 // A unit that's complete in three languages. `changes` add to that, or replace part of it.
-fn plants(changes: [Str]) -> Material {
+fn plants(changes: [Str], kept: [Str] = []) -> Material {
   var lines: List<Str> = [
     "am/text.1 original",
     "om/text.1 am/text.1",
@@ -14,15 +14,20 @@ fn plants(changes: [Str]) -> Material {
   ]
 
   lines.extend(changes)
-  Material { unit: Unit { name: "plants", drawings: ["leaf"] }, history: history_of(lines) }
+  Material {
+    unit: Unit { name: "plants", drawings: ["leaf"], keeps: keeps_of(kept) },
+    history: history_of(lines),
+  }
 }
 
-fn blocked(changes: [Str]) -> Text { blockers(plants(changes), "ti").join("\n") }
+fn blocked(changes: [Str], kept: [Str] = []) -> Text {
+  blockers(plants(changes, kept), "ti").join("\n")
+}
 
-fn remarks(changes: [Str]) -> Text {
-  material = plants(changes)
+fn remarks(changes: [Str], kept: [Str] = []) -> Text {
+  material = plants(changes, kept)
   chapter = editions.make_chapter(material, "ti") else panic("the unit is blocked")
-  passed_over(material.history, "ti", chapter).join("\n")
+  passed_over(material, "ti", chapter).join("\n")
 }
 
 expect blocked([]) == "" and remarks([]) == ""
@@ -128,9 +133,37 @@ test "what a complete unit passed over is explained" {
     == "unapproved: am/leaf.2 isn't approved"
 }
 
-fn unused_with(changes: [Str]) -> Text {
+test "a kept revision is the one whose blockers are shown" {
+  name = each("ti/text.7", "ti/answers.7", "ti/leaf.7")
+  expect blocked([], [name]) == "missing: {name} isn't there"
+  expect blocked(["am/leaf.1 original"], ["ti/leaf.1"]) == "missing: ti/leaf.1 isn't there"
+  expect blocked(["ti/text.2 om/text.1"], ["ti/text.1"])
+    == "stale: ti/text.1 had a substantive revision in ti/text.2"
+  expect blocked(["ti/text.1 om/text.1 empty", "ti/text.2 om/text.1 minor draft"], ["ti/text.1"])
+    == "missing: ti/text.1 has a note, but its file is empty"
+}
+
+test "a kept part's other revisions aren't passed over, but its partner's may be" {
+  expect remarks(["ti/text.2 om/text.1 minor draft"], ["ti/text.1"]) == ""
+  expect remarks(["ti/leaf.1 am/leaf.1", "ti/leaf.2 am/leaf.1 minor draft"], ["ti/leaf.1"]) == ""
+  expect remarks(["ti/answers.2 am/answers.1 minor draft"], ["ti/text.1"])
+    == "unapproved: ti/answers.2 isn't approved"
+  expect remarks(["am/leaf.2 original minor wordless draft"], ["am/leaf.1"])
+    == "unapproved: am/leaf.2 isn't approved"
+}
+
+test "a mismatch is told of the kept revision" {
+  newer: List<Str> = ["am/text.2 original minor", "ti/text.2 am/text.2 minor"]
+  both = newer + ["ti/answers.2 ti/text.2 minor"]
+  line = "mismatched: ti/text.1 goes back to am/text.1, but ti/answers.2 to am/text.2"
+  expect remarks(newer, ["ti/text.1"]) == ""
+  expect remarks(both, ["ti/text.1"]) == line
+  expect blocked(both, ["ti/text.1", "ti/answers.2"]) == line
+}
+
+fn unused_with(changes: [Str], kept: [Str] = []) -> Text {
   languages = ["am", "om", "ti"].map(code => Language { code, name: code })
-  unused(plants(changes), languages).map(id => id.label()).join(" ")
+  unused(plants(changes, kept), languages).map(id => id.label()).join(" ")
 }
 
 test "another folder's part is unused unless an edition comes from it or shares it" {
@@ -145,4 +178,14 @@ test "another folder's part is unused unless an edition comes from it or shares 
     "fr/leaf.1 en/leaf.1 wordless deleted",
     "so/leaf.1 fr/leaf.1 wordless",
   ]) == ""
+}
+
+test "a drawing isn't shared by an edition that keeps its own" {
+  lines: List<Str> = [
+    "am/leaf.1 en/leaf.1 wordless draft",
+    "en/leaf.1 original wordless deleted",
+    "so/leaf.1 en/leaf.1 wordless",
+  ]
+  expect unused_with(lines, ["am/leaf.1", "om/leaf.1"]) == ""
+  expect unused_with(lines, ["am/leaf.1", "om/leaf.1", "ti/leaf.1"]) == "so/leaf.1"
 }

@@ -3,11 +3,14 @@ import sha256
 import ./history { File, History }
 import ./model
 import ./notes { Note }
+import ./outline { Keeps }
 import ./revisions { Id }
 
 pub fn id(name: Str) -> Id {
   (revisions.parse_name(name) else panic("{name} isn't a revision")).0
 }
+
+pub fn keeps_of(names: [Str]) -> Keeps { Map.of(names, name => (id(name).series, id(name).number)) }
 
 // Each line is a revision, its source, and any of the words draft, minor, wordless, deleted,
 // empty and unclear, as in "om/text.2 am/text.1 minor".

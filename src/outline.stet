@@ -1,10 +1,14 @@
 // book.txt, which says what editions there are and what each has to contain.
 import unicode
 import ./fields { Field, Mistake }
+import ./revisions { Number, Series }
 
 // `code` names the language's folders, and `name` is for people.
 pub data Language { code: Text, name: Text }
-pub data Unit { name: Text, drawings: List<Text> = [] }
+pub data Unit { name: Text, drawings: List<Text> = [], keeps: Keeps = Map() }
+
+// For each part that's kept for an edition, the one revision in its folder that it may have.
+pub type Keeps = Map<Series, Number>
 
 pub data Outline {
   languages: List<Language>,

@@ -21,7 +21,7 @@ fn describe_complete(book: Book, edition: Edition) -> List<Text> {
       lines.push(describe_placement(placement, language))
     }
 
-    for reason in explaining.passed_over(book.materials[index].history, language.code, chapter) {
+    for reason in explaining.passed_over(book.materials[index], language.code, chapter) {
       lines.push("    passed over, {reason}")
     }
   }
