@@ -110,12 +110,32 @@ fn Outline.add_skipped(edit self, field: Field) {
   @skipped.push(name)
 }
 
+// `unit_count` is how many units were listed above the line.
+fn Outline.add_keep(edit self, field: Field, unit_count: Int) {
+  if unit_count == 0 { fail field.mistake("a keep line has to come after its unit") }
+  some((id, "")) = revisions.parse_name(field.value)
+    else fail field.mistake("keep has to name a revision, such as om/text.1")
+
+  Series { language, part } = id.series
+  if not @has_edition(language) { fail field.mistake("{language} isn't an edition") }
+  edit unit = @units[unit_count - 1]
+  if part is :drawing(name) and not unit.drawings.has(name) {
+    fail field.mistake("the unit {unit.name} has no drawing {name}")
+  }
+
+  if unit.keeps.has(id.series) {
+    fail field.mistake("{language}/{part.label()} is kept twice")
+  }
+
+  unit.keeps[id.series] = id.number
+}
+
 pub fn parse(contents: [u8]) -> Outline {
   claim if succeeds {
     are_named_apart(result.languages) and every unit in result.units { unit.is_well_named() }
   }
 
-  var outline = Outline { languages: [], units: [] }
+  var outline = Outline { languages: [], units: [] }, keep_lines = List<(Field, Int)>()
   for field in fields.parse(contents) {
     invariant every unit in outline.units { unit.is_well_named() }
 
@@ -123,15 +143,19 @@ pub fn parse(contents: [u8]) -> Outline {
       "edition" => outline.add_language(field)
       "unit" => outline.add_unit(field)
       "drawing" => outline.add_drawing(field)
+      "keep" => keep_lines.push((field, outline.units.size))
       "folder" => outline.add_folder(field)
       "skip" => outline.add_skipped(field)
       else => {
         fail field.mistake(
-          "expected edition, unit, drawing, folder or skip, but found \"{field.key}\""
+          "expected edition, unit, drawing, keep, folder or skip, but found \"{field.key}\""
         )
       }
     }
   }
+
+  // These come last, since an edition or a drawing may be listed below the line that names it.
+  for (field, unit_count) in keep_lines { outline.add_keep(field, unit_count) }
 
   if outline.languages.is_empty() { fail Mistake { message: "it lists no edition" } }
   if outline.units.is_empty() { fail Mistake { message: "it lists no unit" } }

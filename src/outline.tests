@@ -1,3 +1,5 @@
+import ./helpers { keeps_of }
+
 fn complaint(text: Str) -> Text {
   _ = parse(text) catch mistake { return mistake.describe() }
   "accepted"
@@ -20,7 +22,7 @@ test "a mistake is reported with its line" {
   expect complaint("drawing: b") == "line 1: a drawing has to come after its unit"
   expect complaint("unit: a\ndrawing: text") == "line 2: a drawing can't be named text"
   expect complaint("units: a")
-    == "line 1: expected edition, unit, drawing, folder or skip, but found \"units\""
+    == "line 1: expected edition, unit, drawing, keep, folder or skip, but found \"units\""
 }
 
 test "a folder or skip line may stand anywhere, even between a unit and its drawing" {
@@ -50,4 +52,63 @@ test "a name can't lead to another folder" {
   name = each("", "..", "a/b", "a\\b", "a.b")
   expect complaint("unit: a\n{key}: {name}")
     == "line 2: \"{name}\" isn't a name, which has only letters, digits, - and _"
+}
+
+test "a keep line may stand anywhere under its unit, even above its drawing and its edition" {
+  var lines: List<Text> = ["unit: water", "drawing: drop", "edition: am", "edition: om"]
+  lines.insert(each(1..=4), "keep: om/drop.2")
+  lines.append([
+    "keep: am/drop.1",
+    "keep: om/answers.03",
+    "unit: soil",
+    "unit: air",
+    "keep: om/answers.1",
+  ])
+  expect parse(lines.join("\n")).units == [
+    Unit {
+      name: "water",
+      drawings: ["drop"],
+      keeps: keeps_of(["om/drop.2", "am/drop.1", "om/answers.3"]),
+    },
+    Unit { name: "soil" },
+    Unit { name: "air", keeps: keeps_of(["om/answers.1"]) },
+  ]
+}
+
+// `lines` begin at line 5, under a unit that has no drawing.
+fn keep_complaint(lines: Str) -> Text {
+  complaint(
+    "edition: am\nunit: water\ndrawing: drop\nunit: soil\n{lines}\nfolder: art\nunit: air\ndrawing: wind"
+  )
+}
+
+test "a keep line has to name one of its unit's parts in an edition's folder, and only once" {
+  expect keep_complaint("keep: am/text.1") == "accepted"
+  expect complaint("edition: am\nkeep: am/text.1\nunit: a")
+    == "line 2: a keep line has to come after its unit"
+  folder = each("art", "Am", "ti")
+  expect keep_complaint("keep: {folder}/text.1") == "line 5: {folder} isn't an edition"
+  part = each("drop", "wind", "Text")
+  expect keep_complaint("keep: am/{part}.1") == "line 5: the unit soil has no drawing {part}"
+  expect keep_complaint("keep: am/text.1\n# again\nkeep: am/text.{each(1, 2)}")
+    == "line 7: am/text is kept twice"
+}
+
+test "a keep line has just a revision, with no extension" {
+  value = each(
+    "",
+    "text.1",
+    "am/text",
+    "am/text.0",
+    "am/text.-1",
+    "am/text.+1",
+    "am/text.1.",
+    "am/text.1.md",
+    "am/text.1.note",
+    "soil/am/text.1",
+    "am / text.1",
+    "am/text.1 am/answers.1",
+    "am/text.99999999999999999999",
+  )
+  expect keep_complaint("keep: {value}") == "line 5: keep has to name a revision, such as om/text.1"
 }

@@ -3,13 +3,20 @@ import printf
 import ./editions { Book, Edition }
 import ./explaining
 import ./layout { Placement }
-import ./outline { Language }
+import ./outline { Keeps, Language }
 import ./reading { Survey }
 
-fn describe_placement(placement: Placement, language: Language) -> Text {
+fn describe_placement(placement: Placement, keeps: Keeps, language: Language) -> Text {
   pick = placement.pick
   chain = pick.chain.map(id => id.label()).join(" <- ")
-  remark = if pick.id.series.language == language.code { "" } else { " (shared, no words)" }
+  remark = if pick.id.series.language != language.code {
+    " (shared, no words)"
+  } else if keeps.has(pick.id.series) {
+    " (kept)"
+  } else {
+    ""
+  }
+
   "  {placement.to} <- {chain}{remark}"
 }
 
@@ -17,11 +24,12 @@ fn describe_complete(book: Book, edition: Edition) -> List<Text> {
   language = edition.language
   var lines: List<Text> = ["{language.name} ({language.code}): complete"]
   for index, chapter in edition.chapters {
+    material = book.materials[index]
     for placement in layout.place_chapter(edition, index) {
-      lines.push(describe_placement(placement, language))
+      lines.push(describe_placement(placement, material.unit.keeps, language))
     }
 
-    for reason in explaining.passed_over(book.materials[index], language.code, chapter) {
+    for reason in explaining.passed_over(material, language.code, chapter) {
       lines.push("    passed over, {reason}")
     }
   }
