@@ -40,8 +40,13 @@ test "one blocked unit blocks the edition" {
 }
 
 fn material_of(world: model.World) -> Material {
+  kept = world.kept.map(name => name.path())
   Material {
-    unit: Unit { name: "plants", drawings: world.drawings.map(part => part.name) },
+    unit: Unit {
+      name: "plants",
+      drawings: world.drawings.map(part => part.name),
+      keeps: helpers.keeps_of(kept.map(name => name[..])),
+    },
     history: helpers.history_of_rows(world.rows),
   }
 }
@@ -61,6 +66,50 @@ test "after each step, every language's files match the model's" (steps: List<mo
       expect explaining.blockers(material, language.name).is_empty() == (chapter is not none)
     }
   }
+}
+
+fn chosen_in(world: model.World, language: model.Language) -> List<Text>? {
+  chapter = try make_chapter(material_of(world), language.name)
+  chapter.picks().map(pick => pick.id.label())
+}
+
+// Compares each edition with the model's, and then with what the ticket says must hold.
+fn expect_kept_as_modeled(world: model.World) {
+  material = material_of(world)
+  for language in model.Language.all {
+    chosen = chosen_in(world, language)
+    expect chosen == world.edition(language).map(names => names.map(name => name.path()))
+    expect explaining.blockers(material, language.name).is_empty() == (chosen is not none)
+
+    own = world.kept.filter(name => name.language == language)
+    if chosen is some(labels) { expect own.all(name => labels.has(name.path())) }
+    expect chosen == chosen_in(model.World { ..world, kept: own }, language)
+  }
+}
+
+test "as revisions are saved and kept, every language's files match the model's" (
+  steps: List<(model.Step, model.Keep?)>,
+) {
+  var world = model.World.with_minor_revisions([:root, :leaf])
+  for (step, keep) in steps {
+    if keep is some(line) { world.keep(line) }
+    expect_kept_as_modeled(world)
+    world.apply(step)
+    expect_kept_as_modeled(world)
+  }
+}
+
+test "any two keep lines are followed as the model says" {
+  var world = model.World.with_minor_revisions([:leaf])
+  for _ in 0..2 {
+    world.keep(model.Keep {
+      language: each(model.Language.all),
+      part: each(world.parts()),
+      age: each(-1..=1),
+    })
+  }
+
+  expect_kept_as_modeled(world)
 }
 
 test "after each step, the complete editions all go back to the same folders' originals" (

@@ -1217,6 +1217,7 @@ fn write_book(worlds: [model.World]) {
   var lines: List<Text> = ["edition: ti", "edition: am", "edition: om"]
   for at, world in worlds {
     lines.push("unit: {UnitName.all[at].name}")
+    for name in world.kept { lines.push("keep: {name.path()}") }
     for part in world.drawings { lines.push("drawing: {part.name}") }
     write_unit(UnitName.all[at], world)
   }
@@ -1313,8 +1314,18 @@ fn expect_checked_as_modeled(
   expect main_host().edit_disk(disk => disk.files) == files_before
 }
 
-// Checks every staged file's place and contents, the records, which units are said to block each
-// edition, and that the folder is then fit to print.
+// Returns the places that the preview marks in a complete edition.
+fn marked_as_kept(preview: Str, code: Str) -> List<Text> {
+  (_, some(rest)) =
+    preview.cut_text("{code} ({code}): complete\n") else panic("{code} isn't complete")
+  rest.cut_text("\n\n").0
+    .lines()
+    .filter(line => line.ends_with(" (kept)"))
+    .map(line => "{line.trim().cut(' ').0}")
+}
+
+// Checks every staged file's place and contents, the records, what's marked as kept, which units
+// are said to block each edition, and that the folder is then fit to print.
 fn expect_staged_as_modeled(worlds: [model.World]) {
   scenarios.run(main, autostart: false, () => {
     write_book(worlds)
@@ -1322,7 +1333,8 @@ fn expect_staged_as_modeled(worlds: [model.World]) {
     var expected = List<Text>(), exit_code = 0
     for language in model.Language.all {
       code = language.name
-      var files = List<Text>(), blocked = List<Text>(), record = "edition: {code}\n\n"
+      var files = List<Text>(), blocked = List<Text>(), kept = List<Text>()
+      var record = "edition: {code}\n\n"
       for at, world in worlds {
         unit = UnitName.all[at]
         names = world.edition(language) else {
@@ -1333,12 +1345,14 @@ fn expect_staged_as_modeled(worlds: [model.World]) {
         for name in names {
           place = "0{at + 1}-{unit.name}/{name.part.name}{extension_of(unit, name)}"
           files.push("{code}/{place} = {unit.name}/{name.path()}")
+          if name.language == language and world.kept.has(name) { kept.push(place) }
           record += "file: {place}\n{recorded_chain(unit, world, name)}\n"
         }
       }
 
       if blocked.is_empty() {
         expect outcome.stdout.contains("{code} ({code}): complete\n")
+        expect marked_as_kept(outcome.stdout, code) == kept
         expected.append(files)
         expected.push("{code}/record.txt = {with_checksum(record)}")
       } else {
@@ -1397,8 +1411,21 @@ test "one revision anywhere in a book of several units is staged as the model sa
   expect_staged_as_modeled(worlds)
 }
 
+type FewKeeps = List<(UnitName, model.Keep)> where it.size <= 4
+
+test "a book with keep lines is staged as the model says" (keeps: FewKeeps) with scenarios {
+  var worlds = UnitName.all.map(unit => model.World.with_minor_revisions(drawings_of(unit)))
+  for (unit, keep) in keeps {
+    // A part that the unit lacks gets the book refused, which has its own test.
+    edit world = worlds[Int(unit)]
+    if world.parts().has(keep.part) { world.keep(keep) }
+  }
+
+  expect_staged_as_modeled(worlds)
+}
+
 // What happens to a unit after staging. `row` picks one of its revisions.
-type Event = save(model.Step) | slip(row: u8, model.Slip) | rewrite(row: u8)
+type Event = save(model.Step) | slip(row: u8, model.Slip) | rewrite(row: u8) | keep(model.Keep)
 type FewEvents = List<(UnitName, Event)> where it.size <= 6
 
 // Stages a book whose Amharic texts have a minor revision that nothing uses yet, and checks the
@@ -1421,6 +1448,7 @@ fn expect_events_checked_as_modeled(events: [(UnitName, Event)]) {
     edit world = today[Int(unit)]
     match event {
       :save(step) => if world.parts().has(step.part) { world.apply(step) }
+      :keep(keep) => if world.parts().has(keep.part) { world.keep(keep) }
       :slip(row, slip) => world.slip(Int(row) % world.rows.size, slip)
       :rewrite(row) => edited.push((unit, world.rows[Int(row) % world.rows.size].name))
     }
@@ -1450,4 +1478,12 @@ test "one slip or edit in any of a unit's revisions is reported as the model say
   row = u8(each(0..12))
   events = model.Slip.all.map(slip => Event.slip(row, slip)) + [Event.rewrite(row)]
   expect_events_checked_as_modeled([(:water, each(events))])
+}
+
+test "a revision that's kept after staging is reported as the model says" with scenarios {
+  (language, part) =
+    (each(model.Language.all), each(model.Part.text, model.Part.answers, model.Part.leaf))
+  step = model.Step { language, part, from: :am, is_minor: true, is_wordless: true, mishap: none }
+  keep = model.Keep { language, part, age: each(-1..=1) }
+  expect_events_checked_as_modeled([(:water, :save(step)), (:water, :keep(keep))])
 }

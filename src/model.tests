@@ -15,7 +15,7 @@ pub data Row {
   has_note: Bool = true,
 }
 
-pub data World { drawings: List<Part>, rows: List<Row> }
+pub data World { drawings: List<Part>, rows: List<Row>, kept: List<Name> = [] }
 
 pub type Mishap = draft | deleted | emptied | no_note | skips_a_number | overwrites | lost_source
 
@@ -44,6 +44,17 @@ pub fn World.new(drawings: [Part]) -> World {
     world.apply(Step { ..plain_step(:am, part, :am), is_wordless: part is :leaf })
     world.apply(Step { ..plain_step(:om, part, :am), is_wordless: part is :leaf })
     if part is not :leaf { world.apply(plain_step(:ti, part, :om)) }
+  }
+
+  world
+}
+
+// Each revision of a new world has been followed by a minor one, so either could be kept.
+pub fn World.with_minor_revisions(drawings: [Part]) -> World {
+  var world = World.new(drawings)
+  for row in copy world.rows {
+    source = row.source.map(name => Name { ..name, number: 2 })
+    world.rows.push(Row { ..row, name: Name { ..row.name, number: 2 }, source, is_minor: true })
   }
 
   world
@@ -87,6 +98,22 @@ pub fn World.apply(edit self, step: Step) {
 
   @rows.retain(other => other.name != row.name)
   @rows.push(row)
+}
+
+// Somebody writes a `keep` line in place of any earlier one for that edition and part. It names the
+// newest revision, one of the two before that, or the next, which isn't there yet.
+pub data Keep { language: Language, part: Part, age: Age }
+pub type Age = Int where -1 <= it <= 2
+
+pub fn World.keep(edit self, keep: Keep) {
+  number = max(@newest(keep.language, keep.part) - keep.age, 1)
+  @kept.retain(name => name.language != keep.language or name.part != keep.part)
+  @kept.push(Name { language: keep.language, part: keep.part, number })
+}
+
+// The edition has some other revision kept for this part.
+fn World.is_ruled_out(self, language: Language, name: Name) -> Bool {
+  @kept.any(kept => kept.language == language and kept.part == name.part and kept != name)
 }
 
 fn World.noted(self, name: Name) -> Row? {
@@ -147,8 +174,10 @@ pub fn World.rival_originals(self) -> List<List<Name>> {
 // Returns the text, the answers and the drawings of an edition, or none if it's blocked.
 pub fn World.edition(self, language: Language) -> List<Name>? {
   if not @rival_originals().is_empty() { return none }
-  usable =
-    @rows.filter(row => row.has_file and not row.is_empty and @good_original(row.name) is not none)
+  usable = @rows
+    .filter(row => row.has_file and not row.is_empty and @good_original(row.name) is not none)
+    .filter(row => not @is_ruled_out(language, row.name))
+
   own = usable.map(row => row.name).filter(name => name.language == language)
   var pairs = List<(Name, Name)>()
   for text in own.filter(name => name.part is :text) {

@@ -46,8 +46,8 @@ assert Path("press/l5/120-u119/answers.txt").read_text() == "book/u119/l5 answer
 assert filecmp.cmp("book/u1/l5/d1.2.txt", "press/l5/002-u1/d1.txt", shallow=False)
 
 
-def check():
-    return subprocess.run([os.environ["PROGRAM"], "book", "--check", "press"], capture_output=True, text=True)
+def check(folder="press"):
+    return subprocess.run([os.environ["PROGRAM"], "book", "--check", folder], capture_output=True, text=True)
 
 
 fresh = check()
@@ -66,6 +66,19 @@ assert changed.stdout.endswith(
     "l5 (l5): not fit to print\n  002-u1/d1.txt\n    altered: it isn't what was staged\n"
     "    edited: l5/d1.2 changed without a new number\n\nFit to print: 5 of 6\n"
 )
+
+# With a keep line for every part of every edition, each gets its first revision.
+keeps = "".join(f"keep: {language}/{part}.1\n" for language in LANGUAGES for part in PARTS)
+outline = Path("book/book.txt")
+outline.write_text(outline.read_text().replace(drawings, keeps + drawings))
+kept = subprocess.run([os.environ["PROGRAM"], "book", "--out", "reprint"], capture_output=True, text=True)
+
+assert kept.returncode == 0 and "passed over" not in kept.stdout
+copies = list(Path("reprint").glob("*/*/*"))
+assert kept.stdout.count(" (kept)\n") == len(copies) == len(LANGUAGES) * len(UNITS) * len(PARTS)
+assert all(copy.read_text().endswith(f"/{copy.parts[1]} {copy.stem} 1") for copy in copies)
+assert check("reprint").stdout == fresh.stdout
+assert check().stdout.count(".1 would be staged now\n") == len(copies)
 
 # However many folders are unlisted, each is named.
 unlisted = [f"{unit}/x{n}" for unit in UNITS for n in range(20)]
