@@ -128,8 +128,27 @@ pub fn choose_pair(history: History, keeps: Keeps, language: Text) -> Pair? {
   }
 
   all_answers = candidates(history, keeps, Series { language, part: :answers })
-  for text in candidates(history, keeps, Series { language, part: :text }) {
+  texts = candidates(history, keeps, Series { language, part: :text })
+  prove every other: Pair {
+    if is_fit_pair(history, keeps, language, other) {
+      texts.has(other.text) and all_answers.has(other.answers)
+    }
+  }
+
+  for at, text in texts {
+    invariant every other: Pair {
+      if is_fit_pair(history, keeps, language, other) {
+        every i in 0..at { texts[i] != other.text }
+      }
+    }
+
     if all_answers.first_where(each => each.original == text.original) is some(answers) {
+      prove every other: Pair {
+        if is_fit_pair(history, keeps, language, other) and other.text.id.number == text.id.number {
+          other.text == text
+        }
+      }
+
       return Pair { text, answers }
     }
   }

@@ -179,3 +179,17 @@ pub proof fn editions_share_originals(
     choosing.origins_agree(history, one.drawings[file - 2], other.drawings[file - 2])
   }
 }
+
+// An edition has each revision that's kept for it, and no other file for that part.
+pub proof fn editions_have_what_is_kept(book: Book, edition: Edition, unit: Int, kept: Id) {
+  require book.has_edition(edition), 0 <= unit < book.materials.size
+  require kept.series.language == edition.language.code
+  require book.materials[unit].unit.keeps.get(kept.series) == kept.number
+  claim every pick in edition.chapters[unit].files() {
+    if pick.id.series.part == kept.series.part { pick.id == kept }
+  }
+
+  claim if book.materials[unit].parts().has(kept.series.part) {
+    any pick in edition.chapters[unit].files() { pick.id == kept }
+  }
+}

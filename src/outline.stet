@@ -110,6 +110,33 @@ fn Outline.add_skipped(edit self, field: Field) {
   @skipped.push(name)
 }
 
+spec fn count_units(lines: [Field]) -> Int { lines.count(line => line.key == "unit") }
+
+spec fn names(line: Field, series: Series, number: Int) -> Bool {
+  revisions.parse_name(line.value) is some((id, _)) and id.series == series and id.number == number
+}
+
+// One of the first `done` lines is a keep line for this revision, under the unit at `index`.
+spec fn asks_to_keep(lines: [Field], done: Int, index: Int, series: Series, number: Int) -> Bool {
+  any at in 0..done {
+    lines.get(at) is some(line)
+      and line.key == "keep"
+      and count_units(lines[..at]) == index + 1
+      and names(line, series, number)
+  }
+}
+
+// Each unit keeps just what the first `done` lines ask it to.
+spec fn keep_as_asked(units: [Unit], lines: [Field], done: Int) -> Bool {
+  every index, unit in units {
+    every series: Series {
+      every number: Number {
+        (unit.keeps.get(series) == number) == asks_to_keep(lines, done, index, series, number)
+      }
+    }
+  }
+}
+
 // `unit_count` is how many units were listed above the line.
 fn Outline.add_keep(edit self, field: Field, unit_count: Int) {
   if unit_count == 0 { fail field.mistake("a keep line has to come after its unit") }
@@ -130,20 +157,43 @@ fn Outline.add_keep(edit self, field: Field, unit_count: Int) {
   unit.keeps[id.series] = id.number
 }
 
+// `lines` are those that the outline was read from.
+fn Outline.add_keeps(edit self, lines: [Field]) {
+  proved require every unit in @units { unit.is_well_named() and unit.keeps.is_empty() }
+  claim if succeeds { keep_as_asked(@units, lines, lines.size) }
+  claim if succeeds {
+    @languages == old @languages and every unit in @units { unit.is_well_named() }
+  }
+
+  var unit_count = 0
+  for at, field in lines {
+    invariant unit_count == count_units(lines[..at]) and keep_as_asked(@units, lines, at)
+    invariant @languages == old @languages and every unit in @units { unit.is_well_named() }
+
+    if field.key == "unit" { unit_count += 1 }
+    if field.key == "keep" { @add_keep(field, unit_count) }
+  }
+}
+
 pub fn parse(contents: [u8]) -> Outline {
   claim if succeeds {
     are_named_apart(result.languages) and every unit in result.units { unit.is_well_named() }
   }
 
-  var outline = Outline { languages: [], units: [] }, keep_lines = List<(Field, Int)>()
-  for field in fields.parse(contents) {
-    invariant every unit in outline.units { unit.is_well_named() }
+  claim if succeeds {
+    any fields.parse(_) returned lines { keep_as_asked(result.units, lines, lines.size) }
+  }
+
+  var outline = Outline { languages: [], units: [] }
+  lines = fields.parse(contents)
+  for field in lines {
+    invariant every unit in outline.units { unit.is_well_named() and unit.keeps.is_empty() }
 
     match field.key {
       "edition" => outline.add_language(field)
       "unit" => outline.add_unit(field)
       "drawing" => outline.add_drawing(field)
-      "keep" => keep_lines.push((field, outline.units.size))
+      "keep" => {}
       "folder" => outline.add_folder(field)
       "skip" => outline.add_skipped(field)
       else => {
@@ -155,8 +205,7 @@ pub fn parse(contents: [u8]) -> Outline {
   }
 
   // These come last, since an edition or a drawing may be listed below the line that names it.
-  for (field, unit_count) in keep_lines { outline.add_keep(field, unit_count) }
-
+  outline.add_keeps(lines)
   if outline.languages.is_empty() { fail Mistake { message: "it lists no edition" } }
   if outline.units.is_empty() { fail Mistake { message: "it lists no unit" } }
   outline
