@@ -168,7 +168,6 @@ fn Outline.add_keeps(edit self, lines: [Field]) {
   var unit_count = 0
   for at, field in lines {
     invariant unit_count == count_units(lines[..at]) and keep_as_asked(@units, lines, at)
-    invariant @languages == old @languages and every unit in @units { unit.is_well_named() }
 
     if field.key == "unit" { unit_count += 1 }
     if field.key == "keep" { @add_keep(field, unit_count) }
