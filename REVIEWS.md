@@ -73,3 +73,63 @@ Each of these was tried. It follows the tickets, README.md or NOTES.md, but coul
 In a scratch copy, all the claims were still proved with three slips made together: dropping a repeated
 line of book.txt, such as a second unit's `keep: om/text.1`; reading every unit from one unit's folder; and
 writing each copy to another path than the one asked for. The program has none of these slips.
+
+## 2027-01-07, a second review, at a330298
+The code is the same as above, so those three bugs are still open. There's one new bug. Each example begins
+with `cp -r example b`.
+
+### Bug
+**A false original is staged, and called fit to print, once the true original is unclear.** A backup
+beside the true one is enough, though its note is untouched. Here Afaan Oromo's text wrongly says
+`original`, and then the Amharic is corrected.
+
+    printf 'source: original\napproved: yes\n' > b/plants/om/text.1.note
+    printf 'source: om/text.1\napproved: yes\n' > b/plants/om/answers.1.note
+    echo corrected > b/plants/am/text.2.md
+    printf 'source: original\napproved: yes\nchange: substantive\n' > b/plants/am/text.2.note
+    tmp/main b          # rightly blocks every edition, with an `originals` line
+    for n in 1 2; do cp b/plants/am/text.$n.md b/plants/am/text.$n.md.bak; done
+    tmp/main b --out p
+    tmp/main b --check p
+
+- Right: `plants` is still blocked in every edition. The note of `am/text.2` says `original`, and nothing
+  follows it. An original is current "until a later revision has a clear note and is substantive"
+  (README.md), and "an unclear or skipped revision no longer frees its rival" (the ticket at 5899795).
+- Seen: the `originals` line is gone, and Amharic is blocked as `unclear`. Afaan Oromo is complete, and is
+  staged with the text from before the correction. The check says `fit to print`, and exits with 0.
+- If the original has just one revision, one backup does it. So does a link named for it, a mistake in its
+  note or a lost note, and drawings go the same way. README.md calls it proved that no text or drawing has
+  current originals in two folders, which misleads here.
+
+### For the owner to decide
+Each of these was tried, and could fairly be what's wanted.
+- **Should a revision count if only another note names it?** Add `plants/ti/text.2` with `source: am/text.2`,
+  before that has reached the book. Tigrinya is blocked, but the other two are staged from `am/text.1`, and
+  are fit to print, though the note shows that there's a later one.
+- **Should an unfinished download count as the revision's file?** A browser may leave an empty `text.2.md`
+  and a partial `text.2.md.part`. The empty one counts as deleted, so the partial one is staged as
+  `text.md.part`, and is fit to print.
+- **Should a check list what the preview ignores?** Save `plants/am/text 2.md` with no note. The preview's
+  list is the only warning, and a check says `fit to print` without it.
+- **Should a lone carriage return or U+2028 in book.txt be refused?** Some editors show each as a line break.
+  After a comment, it makes the next `keep` line part of the comment, and the newest revision is chosen.
+- **Should `--check p --check q` be refused?** Only `q` is checked, so it exits with 0 when `p` isn't fit.
+  The report doesn't name the folder.
+- **Should a renamed note still approve?** `text.1.withdrawn.note` is read as the note, unlike `text.1.note.bak`.
+- **Should private answers stay private?** A file with mode 600 in the book is staged with 644, by the umask.
+- **Should a folder that's named for a revision block it?** An editor's `plants/am/text.1.assets` blocks every
+  edition as `unclear`. That's safe, but NOTES.md says that such a folder is listed as ignored.
+
+### What was tried, and held
+- 4,000 generated books of one or two units, each then damaged in six ways. Only the bug above let damage
+  complete an edition. Every `stale`, `unapproved` and `labeled` line was true, and every blocked edition had
+  a reason. Neither the editions' order nor one edition's `keep` line changed another's preview.
+- Unreadable files and folders, at each level of the book and of a staged folder. Each that was needed was
+  named, with exit 2, and nothing was staged. A read-only book and staged folder work.
+- Options in any order, `.` and `..`, odd names for the book and `--out`, and a full or closed output.
+- An `--out` whose parent is a group's or is read-only, a link or a stranger's folder named
+  `.partial-tree-of-p`, Ctrl-C and a rerun, and an editor's temporary files coming and going during a preview.
+- 60 editions of 40 units, chained 60 deep, and folders with 100,000 other files: three seconds at most. A
+  4.6 GB drawing was staged with the right digest, in 14 MB of memory. Folders nested 1,500 deep took 27
+  seconds, but no real book has those.
+- Not tried: disks that ignore case.
