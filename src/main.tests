@@ -462,6 +462,58 @@ test "a false original keeps its rival while the true one's next revision has no
   })
 }
 
+test "a backup beside the true original doesn't let a false one through" with scenarios {
+  with_tigrinya("", () => {
+    add_revision("am/text.2.md", "original")
+    add_revision("am/answers.1.md", "am/text.2")
+    add_revision("ti/text.1.md", "original")
+    add_revision("ti/answers.1.md", "ti/text.1")
+    for number in 1..=2 { write_file("book/plants/am/text.{number}.md.bak", "backup") }
+    expect run_command("book --out press") == CommandResult {
+      exit_code: 1,
+      stdout: """
+        Amharic (am): blocked
+          plants
+            originals: more than one folder has an original (am/text.2, ti/text.1)
+            unclear: am/text.2 has more than one file (am/text.2.md, am/text.2.md.bak)
+            unclear: am/answers.1 comes from am/text.2, which has more than one file (am/text.2.md, am/text.2.md.bak)
+
+        Tigrinya (ti): blocked
+          plants
+            originals: more than one folder has an original (am/text.2, ti/text.1)
+
+        Complete editions: 0 of 2
+        Nothing was staged.
+
+        """,
+    }
+  })
+}
+
+test "a drawing is still an original if its note has a mistake elsewhere" with scenarios {
+  with_tigrinya("drawing: leaf\n", () => {
+    write_file("book/plants/am/leaf.1.svg", "am/leaf.1.svg")
+    write_file("book/plants/am/leaf.1.note", "approved: yse\nsource: original\n")
+    add_revision("ti/leaf.1.svg", "original")
+    expect run_command("book") == CommandResult {
+      exit_code: 1,
+      stdout: """
+        Amharic (am): blocked
+          plants
+            originals: more than one folder has an original (am/leaf.1, ti/leaf.1)
+            unclear: am/leaf.1 has a mistake in its note (line 1: approved has to be yes or no)
+
+        Tigrinya (ti): blocked
+          plants
+            originals: more than one folder has an original (am/leaf.1, ti/leaf.1)
+
+        Complete editions: 0 of 2
+
+        """,
+    }
+  })
+}
+
 test "an empty file blocks its edition" with scenarios {
   with_tigrinya("", () => {
     write_file("book/plants/ti/text.1.md", "")
@@ -950,6 +1002,33 @@ test "an edit is found even if its note is lost, and a new extension isn't one" 
       Fit to print: 1 of 2
 
       """
+  })
+}
+
+test "a draft is no rival in a check until it has a note that calls it an original" with scenarios {
+  with_press(() => {
+    write_file("book/plants/ti/text.1.md", "a draft")
+    expect run_command("book --check press").exit_code == 0
+
+    write_file("book/plants/ti/text.1.note", "source: original\napproved: yes\n")
+    write_file("book/plants/ti/text.1.note.bak", "source: am/text.1\napproved: yes\n")
+    expect run_command("book --check press") == CommandResult {
+      exit_code: 1,
+      stdout: """
+        Amharic (am): not fit to print
+          01-plants
+            originals: more than one folder has an original (am/text.1, ti/text.1)
+
+        Afaan Oromo (om): not fit to print
+          01-plants
+            originals: more than one folder has an original (am/text.1, ti/text.1)
+
+        Tigrinya (ti): not staged
+
+        Fit to print: 0 of 2
+
+        """,
+    }
   })
 }
 
