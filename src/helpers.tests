@@ -49,7 +49,7 @@ pub fn history_of_rows(rows: [model.Row]) -> History {
     if not row.has_words { line += " wordless" }
     if not row.has_file { line += " deleted" }
     if row.is_empty { line += " empty" }
-    if not row.has_note { line += " unclear" }
+    if not row.is_clear() { line += " unclear" }
     line
   })
 

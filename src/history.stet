@@ -156,9 +156,14 @@ pub spec fn History.is_bare_everywhere(self, part: Part) -> Bool {
   }
 }
 
+// This is only for the rule against two originals.
+pub spec fn Revision.counts_as_original(self) -> Bool {
+  self is :noted(note, _) and note.source is none
+}
+
 // It's an original, and no later revision has a note that makes it substantive.
 pub spec fn History.is_current_original(self, id: Id) -> Bool {
-  @note_of(id.series, id.number) is some(note) and note.source is none and every later: Id {
+  @get(id) is some(revision) and revision.counts_as_original() and every later: Id {
     if later.series == id.series and later.number > id.number {
       if @note_of(later.series, later.number) is some(later_note) { later_note.is_minor }
     }

@@ -1288,6 +1288,7 @@ fn write_unit(unit: UnitName, world: model.World) {
     }
 
     if row.has_note { write_file("book/{path}.note", note.join("\n")) }
+    if row.has_spare_note { write_file("book/{path}.note.bak", note.join("\n")) }
   }
 }
 

@@ -13,11 +13,22 @@ pub data Row {
   has_file: Bool = true,
   is_empty: Bool = false,
   has_note: Bool = true,
+  has_spare_note: Bool = false,  // A copy of a note lies beside it, under another ending.
 }
+
+pub fn Row.is_clear(self) -> Bool { @has_note and not @has_spare_note }
 
 pub data World { drawings: List<Part>, rows: List<Row>, kept: List<Name> = [] }
 
-pub type Mishap = draft | deleted | emptied | no_note | skips_a_number | overwrites | lost_source
+pub type Mishap =
+  | draft
+  | deleted
+  | emptied
+  | no_note
+  | spare_note
+  | skips_a_number
+  | overwrites
+  | lost_source
 
 // Somebody saves a revision, made from the newest one in `from`. If that's its own language, it's
 // an original, or answers that are written from the text.
@@ -94,6 +105,7 @@ pub fn World.apply(edit self, step: Step) {
     has_file: step.mishap != :deleted,
     is_empty: step.mishap == :emptied,
     has_note: step.mishap != :no_note,
+    has_spare_note: step.mishap == :spare_note,
   }
 
   @rows.retain(other => other.name != row.name)
@@ -117,7 +129,7 @@ fn World.is_ruled_out(self, language: Language, name: Name) -> Bool {
 }
 
 fn World.noted(self, name: Name) -> Row? {
-  @rows.first_where(row => row.name == name and row.has_note)
+  @rows.first_where(row => row.name == name and row.is_clear())
 }
 
 fn World.is_revised(self, name: Name) -> Bool {
@@ -133,7 +145,7 @@ fn World.is_clearly_revised(self, name: Name) -> Bool {
     row.name.language == name.language
       and row.name.part == name.part
       and row.name.number > name.number
-      and row.has_note
+      and row.is_clear()
       and not row.is_minor
   })
 }
@@ -154,7 +166,8 @@ pub fn World.has_bytes(self, name: Name) -> Bool {
   @rows.any(row => row.name == name and row.has_file and not row.is_empty)
 }
 
-// For each part that has current originals in several languages, returns each one's newest.
+// For each part that has current originals in several languages, returns each one's newest. An
+// unclear revision is one too, so long as it has a note that says so.
 pub fn World.rival_originals(self) -> List<List<Name>> {
   current = @rows
     .filter(row => row.has_note and row.source is none and not @is_clearly_revised(row.name))
@@ -192,7 +205,7 @@ pub fn World.edition(self, language: Language) -> List<Name>? {
     is_labeled = @rows.any(row => {
       row.name.part == part
         and row.name.number == @newest(row.name.language, part)
-        and (row.has_words or not row.has_note)
+        and (row.has_words or not row.is_clear())
     })
 
     allowed = usable.filter(row => {
@@ -209,7 +222,15 @@ pub fn World.edition(self, language: Language) -> List<Name>? {
 }
 
 // Somebody changes a revision that's already there.
-pub type Slip = approval | words | change | lost_note | deleted | emptied | newest_source
+pub type Slip =
+  | approval
+  | words
+  | change
+  | lost_note
+  | spare_note
+  | deleted
+  | emptied
+  | newest_source
 
 // Each slip is undone by making it again, except that a source stays the newest.
 pub fn World.slip(edit self, at: Int, slip: Slip) {
@@ -219,6 +240,7 @@ pub fn World.slip(edit self, at: Int, slip: Slip) {
     :words => row.has_words = not (row.has_words and row.name.part.is_drawing())
     :change => row.is_minor = not row.is_minor
     :lost_note => row.has_note = not (row.has_note and row.has_file)
+    :spare_note => row.has_spare_note = not row.has_spare_note
     :deleted => row.has_file = not (row.has_file and row.has_note)
     :emptied => row.is_empty = not row.is_empty
     :newest_source => if row.source is some(source) {
@@ -240,7 +262,7 @@ pub fn World.findings(self, earlier: World, edited: [Name], text: Name, name: Na
   if name.language != text.language {
     for row in @rows.sorted_by(row => (Int(row.name.language), row.name.number)) {
       if row.name.part == name.part
-          and (row.has_words or not row.has_note)
+          and (row.has_words or not row.is_clear())
           and (row.name == name or row.name.number == @newest(row.name.language, name.part)) {
         lines.push("labeled: {row.name.path()} has words, so it can't be shared")
       }

@@ -1,6 +1,7 @@
 // Reads a book's folder, in which each revision is UNIT/LANGUAGE/PART.NUMBER.EXTENSION.
 import io
 import ./editions { Book, Material }
+import ./fields
 import ./history { History, Revision }
 import ./notes
 import ./outline { Outline, Unit }
@@ -58,11 +59,26 @@ spec fn has_no_empty_file(revision: Revision, entries: [io.Entry]) -> Bool {
   }
 }
 
+// If the entry is a `.note` file of a text or a drawing, it was read. And if it has the line
+// `source: original`, the revision counts as one, whatever else is in that note or beside it.
+spec fn was_heeded(id: Id, revision: Revision, entry: io.Entry) -> Bool {
+  if id.series.part is not :answers and entry.stat.kind is :file and entry.name.ends_with(".note") {
+    any io.Folder.read(_, path, _) returned contents {
+      path == entry.name
+        and if fields.says(contents, "source", "original") { revision.counts_as_original() }
+    }
+  }
+}
+
 // `entries` are all those that are named for this revision.
 fn read_revision(folder: io.Folder, id: Id, entries: [io.Entry]) -> Revision {
   proved require every entry in entries { is_named_for(entry.name, id) }
   claim if succeeds {
     was_read_as(id, result) and has_no_empty_file(result, entries)
+  }
+
+  claim if succeeds {
+    every entry in entries { was_heeded(id, result, entry) }
   }
 
   // An empty file counts as deleted. But with no note, it still shows that there's a revision.
@@ -146,6 +162,17 @@ fn read_material(book: io.Folder, unit: Unit, edit ignored: List<Text>) -> Mater
     }
   }
 
+  // No original is overlooked either, so none can free its rival.
+  claim if succeeds {
+    list_unit never called or any list_unit(_) returned found {
+      every entry in found {
+        if listed_revision(unit, entry.name) is some(id) {
+          result.history.get(id) is some(revision) and was_heeded(id, revision, entry)
+        }
+      }
+    }
+  }
+
   var material = Material { unit, history: History {} }
   if book.stat(unit.name)?.kind is not some(:folder) { return material }
 
@@ -155,7 +182,7 @@ fn read_material(book: io.Folder, unit: Unit, edit ignored: List<Text>) -> Mater
   for at, entry in listing {
     invariant every i in 0..at {
       match listed_revision(unit, listing[i].name) {
-        some(id) => by_revision.has(id)
+        some(id) => by_revision.get(id) is some(entries) and entries.has(listing[i])
         none => not is_note(listing[i]) or not material.strays.is_empty()
       }
     }
@@ -181,6 +208,12 @@ fn read_material(book: io.Folder, unit: Unit, edit ignored: List<Text>) -> Mater
     invariant every done: Id {
       if material.history.get(done) is some(revision) {
         was_read_as(done, revision) and has_no_empty_file(revision, listing)
+      }
+    }
+
+    invariant every done, its_entries in by_revision {
+      if material.history.get(done) is some(revision) {
+        every entry in its_entries { was_heeded(done, revision, entry) }
       }
     }
 

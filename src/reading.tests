@@ -132,6 +132,63 @@ test "a note anywhere in a unit's folder is a revision or a stray, or gets the b
   }
 }
 
+// What a note may have on a line of its own. Only the first two make it an original's.
+table Line   | bytes: List<u8> {
+  original   | concat(["source: original"])
+  spaced     | concat(["\tsource :original \r"])
+  comment    | concat(["# source: original"])
+  misspelled | concat(["source: originals"])
+  wrong_key  | concat(["change: original"])
+  translated | concat(["source: new/text.1"])
+  approved   | concat(["approved: yes"])
+  no_colon   | concat(["approved"])
+  not_utf8   | ['#', 0xe9]
+}
+
+table Ending  | text: Str {
+  bare        | ""
+  other       | ".odt"
+  backup      | ".md.bak"
+  note        | ".note"
+  long_note   | ".md.note"
+  note_backup | ".note.bak"
+  upper_note  | ".NOTE"
+}
+
+type Thing = file(List<Line>) | link | folder
+
+// Puts something at a path in the unit on plants, and returns whether it's a `.note` file that
+// has the line `source: original`.
+fn put_thing(path: Str, thing: Thing) -> Bool {
+  at = system.any_path("book/plants/{path}")
+  match thing {
+    :file(lines) => io.save(at, lines.flat_map(line => line.bytes + ['\n']))
+    :link => file_details.make_symlink("../new/text.1.note", at)
+    :folder => io.make_folders(at)
+  }
+
+  path.ends_with(".note") and thing is :file(lines) and lines.any(it => it is :original | :spaced)
+}
+
+fn has_rivals() -> Bool {
+  not surveyed().book.materials[0].rival_originals().is_empty()
+}
+
+test "whatever is beside it, a revision is a rival just if a note of its own says original" (
+  is_drawing: Bool,
+  note: List<Line>,
+  extras: Map<Ending, Thing>,
+) {
+  part = if is_drawing { "leaf" } else { "text" }
+  Fs.files["book/plants/new/{part}.1.note"] = copy "source: original\napproved: yes".bytes
+  var is_original = put_thing("am/{part}.1.note", :file(note))
+  expect has_rivals() == is_original
+  for ending, thing in extras {
+    if put_thing("am/{part}.01{ending.text}", thing) { is_original = true }
+    expect has_rivals() == is_original
+  }
+}
+
 test "a note that the disk won't give up is a failure, and not a blocker" {
   Fs.denied = ["book/plants/am/text.1.note"]
   expect surveyed() fails io.Error { reason: :denied, .. }
