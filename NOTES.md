@@ -26,7 +26,8 @@
 11. A folder just staged from an unchanged book is fit to print, with no findings.
 12. A check changes nothing.
 13. An edition is never staged with any other revision of a part that's kept for it.
-14. A book without `keep` lines is previewed and staged as it was before there were any.
+14. The rules for `keep` lines change nothing for a book that has none.
+15. No extra file, link or folder that makes an original unclear ever frees its rival.
 
 ## Other rules
 - A substantive revision counts from the moment that it's in the book's folder, approved or not. The
@@ -42,6 +43,8 @@
 - A revision number that's skipped counts as a substantive revision of those before it. But for the rule
   against two originals alone, an original stays current until a later revision has a clear note and is
   substantive.
+- For that rule, each plain `.note` file of an unclear text or drawing is read, even if there are several.
+  One line `source: original` is enough, whatever the other lines or notes say.
 - An empty file with no note is still a revision, and is unclear. An empty file beside a full one for the
   same revision counts as deleted, so the full one can be staged.
 - A revision with two files, two notes, no note, a mistake in its note, or a link in place of a file is

@@ -26,7 +26,7 @@ fn describe(history: History, chain: [Id], flaw: Flaw) -> Text {
       later = Id { ..flaw.at, number }
       match history.get(later) {
         some(:noted(_, _)) => "stale: {who} had a substantive revision in {later.label()}"
-        some(:unclear(problem, _)) =>
+        some(:unclear(problem, _, _)) =>
           "maybe stale: {who} was revised in {later.label()}, which {problem}"
         none => "maybe stale: {who} was revised in {later.label()}, which isn't there"
       }

@@ -97,6 +97,15 @@ test "an unclear or skipped revision doesn't free a rival, but a clear one after
   expect blocked(lines + ["en/text.4 am/text.1"]) == ""
 }
 
+test "an unclear original is a rival until a clear substantive revision, and ends no earlier one" {
+  unclear: List<Str> = ["en/text.2 original unclear noted"]
+  expect blocked(unclear) == rivals("am/text.1, en/text.2")
+  expect blocked(unclear + ["en/text.3 am/text.1 minor"]) == rivals("am/text.1, en/text.2")
+  expect blocked(unclear + ["en/text.3 am/text.1"]) == ""
+  expect blocked(["en/text.1 original", "en/text.2 am/text.1 unclear noted"])
+    == rivals("am/text.1, en/text.1")
+}
+
 test "a drawing for one region is usable if it names the one that it replaces" {
   expect blocked(["ti/leaf.1 original"]) == rivals("am/leaf.1, ti/leaf.1")
   expect blocked(["ti/leaf.1 am/leaf.1"]) == ""

@@ -38,7 +38,29 @@ pub spec fn has(fields: [Field], key: Str, value: Str) -> Bool {
   any field in fields { field.key == key and field.value == value }
 }
 
-// Skips blank lines, and comments, which are lines that begin with #.
+// Returns none for a blank line, or a comment, which is a line that begins with #.
+fn parse_line(number: Int, whole_line: Str) -> Field? {
+  line = unicode.trim(whole_line)
+  if line.is_empty() or line.starts_with("#") { return none }
+  (key, some(value)) = line.cut(':')
+    else fail Mistake { line: number, message: "expected `key: value`" }
+
+  Field { line: number, key: unicode.trim(key), value: unicode.trim(value) }
+}
+
+// Whether one line is `key: value`, even if others have mistakes or aren't UTF-8.
+pub fn has_line(contents: [u8], key: Str, value: Str) -> Bool {
+  claim if says(contents, key, value) { result }
+
+  text = contents.utf8_lossy()
+  for index, line in text.trim_prefix(byte_order_mark).lines() {
+    parsed = parse_line(index + 1, line) catch _ { continue }
+    if parsed is some(field) and field.key == key and field.value == value { return true }
+  }
+
+  false
+}
+
 pub fn parse(contents: [u8]) -> List<Field> {
   claim if succeeds {
     every field in result { says(contents, field.key, field.value) }
@@ -55,7 +77,7 @@ pub fn parse(contents: [u8]) -> List<Field> {
   text = contents.utf8() else fail Mistake { message: "it isn't saved as UTF-8" }
   var fields = List<Field>()
   lines = text.trim_prefix(byte_order_mark).lines()
-  for index, whole_line in lines {
+  for index, line in lines {
     invariant every key: Text {
       every value: Text {
         every done in 0..index {
@@ -64,12 +86,7 @@ pub fn parse(contents: [u8]) -> List<Field> {
       }
     }
 
-    line = unicode.trim(whole_line)
-    if line.is_empty() or line.starts_with("#") { continue }
-    (key, some(value)) = line.cut(':')
-      else fail Mistake { line: index + 1, message: "expected `key: value`" }
-
-    fields.push(Field { line: index + 1, key: unicode.trim(key), value: unicode.trim(value) })
+    if parse_line(index + 1, line) is some(field) { fields.push(field) }
   }
 
   fields
@@ -82,3 +99,4 @@ test "comments, blank lines and Windows line ends are skipped" {
 
 expect parse("a: b\nc") fails Mistake { line: some(2), .. }
 expect parse([0xff, 0xfe]) fails Mistake { line: none, .. }
+expect has_line("\u{feff}a: b\r\nc", "a", "b")

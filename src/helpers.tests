@@ -13,7 +13,8 @@ pub fn id(name: Str) -> Id {
 pub fn keeps_of(names: [Str]) -> Keeps { Map.of(names, name => (id(name).series, id(name).number)) }
 
 // Each line is a revision, its source, and any of the words draft, minor, wordless, deleted,
-// empty and unclear, as in "om/text.2 am/text.1 minor".
+// empty and unclear, as in "om/text.2 am/text.1 minor". An unclear one has no note, unless the line
+// also says noted.
 pub fn history_of(lines: [Str]) -> History {
   var made = History {}
   for line in lines {
@@ -31,7 +32,8 @@ pub fn history_of(lines: [Str]) -> History {
     made.put(
       id(words[0]),
       if words.has("unclear") {
-        :unclear("has no note", ["{words[0]}.md"])
+        problem = if words.has("noted") { "has more than one note" } else { "has no note" }
+        :unclear(problem, ["{words[0]}.md"], words.has("noted") and note.source is none)
       } else {
         :noted(note, file)
       },
@@ -50,6 +52,7 @@ pub fn history_of_rows(rows: [model.Row]) -> History {
     if not row.has_file { line += " deleted" }
     if row.is_empty { line += " empty" }
     if not row.is_clear() { line += " unclear" }
+    if row.has_note { line += " noted" }
     line
   })
 

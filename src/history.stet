@@ -9,8 +9,8 @@ pub type Revision =
   // A note still records its revision after the file is deleted.
   | noted(Note, file: File)
   // It exists, but can't be trusted. `problem` is like "has no note", and `files` has the paths of
-  // its plain files that aren't empty.
-  | unclear(problem: Text, files: List<Text>)
+  // its plain files that aren't empty. `says_original` is whether a note of its own does.
+  | unclear(problem: Text, files: List<Text>, says_original: Bool)
 
 pub data History { series: Map<Series, Map<Number, Revision>> = Map() }
 
@@ -67,8 +67,12 @@ pub fn History.series_of(self, part: Part) -> List<Series> {
   @series.keys().filter(series => series.part == part).sorted_by(series => series.language)
 }
 
-pub fn History.is_original(self, id: Id) -> Bool {
-  @get(id) is some(:noted(note, _)) and note.source is none
+fn History.is_original(self, id: Id) -> Bool {
+  match @get(id) {
+    some(:noted(note, _)) => note.source is none
+    some(:unclear(_, _, says_original)) => says_original
+    none => false
+  }
 }
 
 fn History.is_substantive(self, id: Id) -> Bool {
@@ -158,10 +162,10 @@ pub spec fn History.is_bare_everywhere(self, part: Part) -> Bool {
 
 // This is only for the rule against two originals.
 pub spec fn Revision.counts_as_original(self) -> Bool {
-  self is :noted(note, _) and note.source is none
+  self is :unclear(_, _, true) or (self is :noted(note, _) and note.source is none)
 }
 
-// It's an original, and no later revision has a note that makes it substantive.
+// It's an original, and no later revision has a clear note that makes it substantive.
 pub spec fn History.is_current_original(self, id: Id) -> Bool {
   @get(id) is some(revision) and revision.counts_as_original() and every later: Id {
     if later.series == id.series and later.number > id.number {
@@ -314,7 +318,7 @@ pub fn History.trace(self, start: Id) -> Trace {
     chain.push(at)
     note = match @get(at) {
       some(:noted(found, _)) => found
-      some(:unclear(problem, _)) => {
+      some(:unclear(problem, _, _)) => {
         flaws.push(Flaw { at, reason: :unclear(problem) })
         break
       }

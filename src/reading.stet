@@ -61,13 +61,77 @@ spec fn has_no_empty_file(revision: Revision, entries: [io.Entry]) -> Bool {
 
 // If the entry is a `.note` file of a text or a drawing, it was read. And if it has the line
 // `source: original`, the revision counts as one, whatever else is in that note or beside it.
-spec fn was_heeded(id: Id, revision: Revision, entry: io.Entry) -> Bool {
+spec fn was_heeded(id: Id, is_original: Bool, entry: io.Entry) -> Bool {
   if id.series.part is not :answers and entry.stat.kind is :file and entry.name.ends_with(".note") {
     any io.Folder.read(_, path, _) returned contents {
-      path == entry.name
-        and if fields.says(contents, "source", "original") { revision.counts_as_original() }
+      path == entry.name and if fields.says(contents, "source", "original") { is_original }
     }
   }
+}
+
+// Why a revision can't be trusted, such as "has no note".
+type Doubt { problem: Text }
+
+fn is_file(entry: io.Entry) -> Bool { entry.stat.kind is :file and not is_note(entry) }
+
+// An empty file counts as deleted. But with no note, it still shows that there's a revision.
+fn files_among(entries: [io.Entry]) -> List<Text> {
+  entries.filter(entry => is_file(entry) and entry.stat.size > 0).map(entry => entry.name)
+}
+
+// Fails with a Doubt if the revision is unclear.
+fn read_clear(folder: io.Folder, id: Id, entries: [io.Entry]) -> Revision {
+  proved require every entry in entries { is_named_for(entry.name, id) }
+  claim if succeeds {
+    was_read_as(id, result) and has_no_empty_file(result, entries)
+  }
+
+  claim if succeeds {
+    every entry in entries { was_heeded(id, result.counts_as_original(), entry) }
+  }
+
+  files = files_among(entries)
+  note_files = entries.filter(is_note).map(entry => entry.name)
+  if entries.first_where(entry => entry.stat.kind is not :file) is some(odd) {
+    fail Doubt { problem: "has something that isn't a plain file ({odd.name})" }
+  }
+
+  if files.size > 1 {
+    fail Doubt { problem: "has more than one file ({files.join(", ")})" }
+  }
+
+  if note_files.size > 1 {
+    fail Doubt { problem: "has more than one note ({note_files.join(", ")})" }
+  }
+
+  note_file = note_files.first() else fail Doubt { problem: "has no note" }
+  if not note_file.ends_with(notes.suffix) {
+    fail Doubt { problem: "has a note whose name doesn't end in {notes.suffix} ({note_file})" }
+  }
+
+  contents = folder.read(note_file)
+  note = notes.parse(id, contents) catch mistake {
+    fail Doubt { problem: "has a mistake in its note ({mistake.describe()})" }
+  }
+
+  if files.first() is some(path) { return :noted(note, :present(path)) }
+  :noted(note, if entries.any(is_file) { :empty } else { :deleted })
+}
+
+// Whether any `.note` file of an unclear revision calls it an original. Answers never are one.
+fn says_original(folder: io.Folder, id: Id, entries: [io.Entry]) -> Bool {
+  if id.series.part is :answers { return false }
+
+  var is_said = false
+  for at, entry in entries {
+    invariant every done in 0..at { was_heeded(id, is_said, entries[done]) }
+
+    if entry.stat.kind is :file and entry.name.ends_with(notes.suffix) {
+      if fields.has_line(folder.read(entry.name), "source", "original") { is_said = true }
+    }
+  }
+
+  is_said
 }
 
 // `entries` are all those that are named for this revision.
@@ -78,37 +142,12 @@ fn read_revision(folder: io.Folder, id: Id, entries: [io.Entry]) -> Revision {
   }
 
   claim if succeeds {
-    every entry in entries { was_heeded(id, result, entry) }
+    every entry in entries { was_heeded(id, result.counts_as_original(), entry) }
   }
 
-  // An empty file counts as deleted. But with no note, it still shows that there's a revision.
-  all_files = entries.filter(entry => entry.stat.kind is :file and not is_note(entry))
-  files = all_files.filter(entry => entry.stat.size > 0).map(entry => entry.name)
-  note_files = entries.filter(is_note).map(entry => entry.name)
-  if entries.first_where(entry => entry.stat.kind is not :file) is some(odd) {
-    return :unclear("has something that isn't a plain file ({odd.name})", files)
+  read_clear(folder, id, entries) catch Doubt(doubt) {
+    :unclear(doubt.problem, files_among(entries), says_original(folder, id, entries))
   }
-
-  if files.size > 1 {
-    return :unclear("has more than one file ({files.join(", ")})", files)
-  }
-
-  if note_files.size > 1 {
-    return :unclear("has more than one note ({note_files.join(", ")})", files)
-  }
-
-  note_file = note_files.first() else return :unclear("has no note", files)
-  if not note_file.ends_with(notes.suffix) {
-    return :unclear("has a note whose name doesn't end in {notes.suffix} ({note_file})", files)
-  }
-
-  contents = folder.read(note_file)
-  note = notes.parse(id, contents) catch mistake {
-    return :unclear("has a mistake in its note ({mistake.describe()})", files)
-  }
-
-  if files.first() is some(path) { return :noted(note, :present(path)) }
-  :noted(note, if all_files.is_empty() { :deleted } else { :empty })
 }
 
 // Lists what's in the unit's folder and in its languages' folders, apart from those folders. A
@@ -167,7 +206,8 @@ fn read_material(book: io.Folder, unit: Unit, edit ignored: List<Text>) -> Mater
     list_unit never called or any list_unit(_) returned found {
       every entry in found {
         if listed_revision(unit, entry.name) is some(id) {
-          result.history.get(id) is some(revision) and was_heeded(id, revision, entry)
+          result.history.get(id) is some(revision)
+            and was_heeded(id, revision.counts_as_original(), entry)
         }
       }
     }
@@ -213,7 +253,7 @@ fn read_material(book: io.Folder, unit: Unit, edit ignored: List<Text>) -> Mater
 
     invariant every done, its_entries in by_revision {
       if material.history.get(done) is some(revision) {
-        every entry in its_entries { was_heeded(done, revision, entry) }
+        every entry in its_entries { was_heeded(done, revision.counts_as_original(), entry) }
       }
     }
 

@@ -44,21 +44,25 @@ test "a revision is unclear without one good note" {
   contents = each("", "Plants need water.")
   files: List<Text> = if contents == "" { [] } else { ["am/text.2.md"] }
   io.save("book/plants/am/text.2.md", contents)
-  expect revision("am/text.2") == :unclear("has no note", files)
+  expect revision("am/text.2") == :unclear("has no note", files, false)
   io.save("book/plants/am/text.2.note", "approved: maybe")
   expect revision("am/text.2")
-    == :unclear("has a mistake in its note (line 1: approved has to be yes or no)", files)
+    == :unclear("has a mistake in its note (line 1: approved has to be yes or no)", files, false)
   io.save("book/plants/am/text.1.md.note", "")
-  expect revision("am/text.1")
-    == :unclear("has more than one note (am/text.1.md.note, am/text.1.note)", ["am/text.1.md"])
+  expect revision("am/text.1") == :unclear(
+    "has more than one note (am/text.1.md.note, am/text.1.note)",
+    ["am/text.1.md"],
+    true,
+  )
 }
 
 test "an approval isn't guessed to be for one of two files" {
   io.save("book/plants/am/text.01.odt", "Plants need water.")
-  expect revision("am/text.1")
-    == :unclear("has more than one file (am/text.01.odt, am/text.1.md)", [
-      "am/text.01.odt", "am/text.1.md",
-    ])
+  expect revision("am/text.1") == :unclear(
+    "has more than one file (am/text.01.odt, am/text.1.md)",
+    ["am/text.01.odt", "am/text.1.md"],
+    true,
+  )
 }
 
 // Each way that an editor, a backup or a memory stick may change a note's ending.
@@ -70,7 +74,7 @@ test "a note with an altered ending is neither a revision's file, nor trusted as
   if each(false, true) { io.remove("book/plants/am/text.1.md") }
   if each(false, true) { io.remove("book/plants/am/text.1.note") }
   io.save("book/plants/am/text.1{altered_note_ending()}", "source: original\napproved: yes")
-  expect revision("am/text.1") is some(:unclear(_, _))
+  expect revision("am/text.1") is some(:unclear(_, _, _))
 }
 
 test "a note with an altered ending is still a stray if it fits nothing" {
@@ -93,7 +97,7 @@ test "a link isn't followed" {
   file_details.make_symlink("../../book.txt", "book/plants/am/text.1.md")
   file_details.make_symlink("plants", "book/water")
   expect revision("am/text.1")
-    == :unclear("has something that isn't a plain file (am/text.1.md)", [])
+    == :unclear("has something that isn't a plain file (am/text.1.md)", [], true)
   expect surveyed().ignored == ["water"]
 }
 
