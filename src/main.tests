@@ -680,6 +680,54 @@ test "a note's backup isn't staged in place of a text that has no file" with sce
   })
 }
 
+test "half a download blocks its edition, and those that are translated from it" with scenarios {
+  with_tigrinya("edition: om Afaan Oromo\n", () => {
+    add_revision("om/text.1.md", "am/text.1")
+    add_revision("om/answers.1.md", "am/answers.1")
+    add_revision("ti/text.1.md", "om/text.1")
+    write_file("book/plants/om/text.1.md", "")
+    write_file("book/plants/om/text.1.md.part", "half")
+    expect run_command("book --out press") == CommandResult {
+      exit_code: 1,
+      stdout: """
+        Amharic (am): complete
+          01-plants/text.md <- am/text.1
+          01-plants/answers.md <- am/answers.1 <- am/text.1
+
+        Tigrinya (ti): blocked
+          plants
+            unclear: ti/text.1 comes from om/text.1, which has only a partial or backup file (om/text.1.md.part)
+
+        Afaan Oromo (om): blocked
+          plants
+            unclear: om/text.1 has only a partial or backup file (om/text.1.md.part)
+
+        Complete editions: 1 of 3
+        Staged: am
+
+        """,
+    }
+  })
+}
+
+test "answers and drawings aren't taken from a partial or backup file either" with scenarios {
+  (name, source, file) = each(
+    ("om/leaf.1", "am/leaf.1", "om/leaf.1.svg.CRDOWNLOAD"),
+    ("om/leaf.1", "am/leaf.1", "om/leaf.1.tmp"),
+    ("om/answers.2", "am/answers.1", "om/answers.2.md.bak"),
+  )
+
+  with_book(() => {
+    write_file("book/plants/{file}", file)
+    write_file("book/plants/{name}.note", "source: {source}\napproved: yes\n")
+    outcome = run_command("book --out press")
+    expect outcome.exit_code == 1 and files_in("press") == staged_amharic()
+    expect outcome.stdout.contains(
+      "(om): blocked\n  plants\n    unclear: {name} has only a partial or backup file ({file})\n\n"
+    )
+  })
+}
+
 test "staging refuses a folder that's in use, or inside the book" with scenarios {
   with_book(() => {
     write_file("press/cover.txt", "mine")
