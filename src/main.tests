@@ -1320,6 +1320,11 @@ fn extension_of(unit: UnitName, name: model.Name) -> Text {
   extensions[(Int(unit) + Int(name.language) + Int(name.part) + name.number) % extensions.size]
 }
 
+fn file_of(unit: UnitName, row: model.Row) -> Text {
+  ending = if row.is_partial { ".part" } else { "" }
+  "book/{unit.name}/{row.name.path()}{extension_of(unit, row.name)}{ending}"
+}
+
 // Each file holds its own unit and name.
 fn write_unit(unit: UnitName, world: model.World) {
   for row in world.rows {
@@ -1332,7 +1337,7 @@ fn write_unit(unit: UnitName, world: model.World) {
     ]
 
     if row.has_file {
-      write_file("book/{path}{extension_of(unit, row.name)}", if row.is_empty { "" } else { path })
+      write_file(file_of(unit, row), if row.is_empty { "" } else { path })
     }
 
     if row.has_note { write_file("book/{path}.note", note.join("\n")) }
@@ -1588,8 +1593,9 @@ fn expect_events_checked_as_modeled(events: [(UnitName, Event)]) {
     main_host().run_function(() => io.remove_tree("book"))
     write_book(today)
     for (unit, name) in edited {
-      if today[Int(unit)].has_bytes(name) {
-        write_file("book/{unit.name}/{name.path()}{extension_of(unit, name)}", "edited")
+      world = today[Int(unit)]
+      if world.has_bytes(name) and world.rows.first_where(row => row.name == name) is some(row) {
+        write_file(file_of(unit, row), "edited")
       }
     }
 

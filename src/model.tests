@@ -12,11 +12,14 @@ pub data Row {
   has_words: Bool = true,
   has_file: Bool = true,
   is_empty: Bool = false,
+  is_partial: Bool = false,  // Its file is named as a download that isn't finished.
   has_note: Bool = true,
   has_spare_note: Bool = false,  // A copy of a note lies beside it, under another ending.
 }
 
-pub fn Row.is_clear(self) -> Bool { @has_note and not @has_spare_note }
+pub fn Row.is_clear(self) -> Bool {
+  @has_note and not @has_spare_note and not (@is_partial and @has_file and not @is_empty)
+}
 
 pub data World { drawings: List<Part>, rows: List<Row>, kept: List<Name> = [] }
 
@@ -24,6 +27,7 @@ pub type Mishap =
   | draft
   | deleted
   | emptied
+  | partial
   | no_note
   | spare_note
   | skips_a_number
@@ -104,6 +108,7 @@ pub fn World.apply(edit self, step: Step) {
     has_words: not (step.part.is_drawing() and step.is_wordless),
     has_file: step.mishap != :deleted,
     is_empty: step.mishap == :emptied,
+    is_partial: step.mishap == :partial,
     has_note: step.mishap != :no_note,
     has_spare_note: step.mishap == :spare_note,
   }
@@ -230,6 +235,7 @@ pub type Slip =
   | spare_note
   | deleted
   | emptied
+  | partial
   | newest_source
 
 // Each slip is undone by making it again, except that a source stays the newest.
@@ -243,6 +249,7 @@ pub fn World.slip(edit self, at: Int, slip: Slip) {
     :spare_note => row.has_spare_note = not row.has_spare_note
     :deleted => row.has_file = not (row.has_file and row.has_note)
     :emptied => row.is_empty = not row.is_empty
+    :partial => row.is_partial = not row.is_partial
     :newest_source => if row.source is some(source) {
       row.source = Name { ..source, number: max(@newest(source.language, source.part), 1) }
     }

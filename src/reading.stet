@@ -38,11 +38,22 @@ spec fn is_named_for(path: Str, id: Id) -> Bool {
   revisions.parse_name(path) is some((named, _)) and named == id
 }
 
+// The name marks a file as one that's not for the press.
+spec fn is_marked(path: Str) -> Bool {
+  name = path.lower_ascii()
+  name.ends_with(".part")
+    or name.ends_with(".crdownload")
+    or name.ends_with(".tmp")
+    or name.ends_with(".bak")
+}
+
 // If the revision has a note, it was read from a note that's named for it, and its file is named
 // for it too. Its source is one that its part can come from.
 spec fn was_read_as(id: Id, revision: Revision) -> Bool {
   if revision is :noted(note, file) {
-    (if file is :present(path) { is_named_for(path, id) and not path.ends_with(notes.suffix) })
+    (if file is :present(path) {
+      is_named_for(path, id) and not path.ends_with(notes.suffix) and not is_marked(path)
+    })
       and notes.is_fair_source(id.series.part, note.source)
       and any io.Folder.read(_, path, _) returned contents {
         is_named_for(path, id)

@@ -92,6 +92,58 @@ test "a file isn't a note just because that word is in its path" {
   expect surveyed() fails Refusal { misfiled: [:folder("plants/my.note.files")] }
 }
 
+const trusted_endings: List<Text> = [".md", ".gz", ".parts", ".tabak", ".tmp-2"]
+const partial_endings: List<Text> = [".part", ".crdownload", ".tmp", ".bak"]
+
+// Saves a file for am/text.1, with up to two of these endings, in any case. Returns its path and
+// its endings.
+fn save_under_any(endings: [Text], contents: Str) -> (Text, List<Text>) {
+  var chosen = List<Text>(), path = "am/text.1"
+  capitals = each(0, 1, 10)
+  for _ in 0..each(0..=2) {
+    ending = endings[each(0..endings.size)]
+    chosen.push(ending)
+    cut = min(capitals + 1, ending.size)
+    path += ending[..cut].upper_ascii() + ending[cut..]
+  }
+
+  Fs.files["book/plants/{path}"] = copy contents.bytes
+  (path, chosen)
+}
+
+test "a revision's only file can be staged just if its last ending is a trusted one" {
+  if each(false, true) {
+    io.save("book/plants/am/text.1.md", "")
+  } else {
+    io.remove("book/plants/am/text.1.md")
+  }
+
+  contents = each("", "Plants ne")
+  (path, endings) = save_under_any(trusted_endings + partial_endings, contents)
+  expect revision("am/text.1")
+    == if contents == "" {
+      :noted(approved, :empty)
+    } else if endings.last() is some(last) and partial_endings.has(last) {
+      :unclear("has only a partial or backup file ({path})", [path], true)
+    } else {
+      :noted(approved, :present(path))
+    }
+}
+
+test "a partial file is only mentioned as one if nothing else makes its revision unclear" {
+  io.save("book/plants/am/text.1.md.part", "")
+  expect revision("am/text.1") == :noted(approved, :present("am/text.1.md"))
+  io.save("book/plants/am/text.1.md.part", "Plants ne")
+  expect revision("am/text.1")
+    is some(:unclear("has more than one file (am/text.1.md, am/text.1.md.part)", _, _))
+  io.remove("book/plants/am/text.1.md")
+  io.save("book/plants/am/text.1.note", "source: original")
+  expect revision("am/text.1")
+    is some(:unclear("has a mistake in its note (it has no `approved:` line)", _, _))
+  io.remove("book/plants/am/text.1.note")
+  expect revision("am/text.1") is some(:unclear("has no note", _, _))
+}
+
 test "a link isn't followed" {
   io.remove("book/plants/am/text.1.md")
   file_details.make_symlink("../../book.txt", "book/plants/am/text.1.md")
