@@ -28,6 +28,7 @@
 13. An edition is never staged with any other revision of a part that's kept for it.
 14. The rules for `keep` lines change nothing for a book that has none.
 15. No extra file, link or folder that makes an original unclear ever frees its rival.
+16. No staged text, answers or drawing has a name that marks it as a partial file or a backup.
 
 ## Other rules
 - A substantive revision counts from the moment that it's in the book's folder, approved or not. The
@@ -46,7 +47,8 @@
 - For that rule, each plain `.note` file of an unclear text or drawing is read, even if there are several.
   One line `source: original` is enough, whatever the other lines or notes say.
 - An empty file with no note is still a revision, and is unclear. An empty file beside a full one for the
-  same revision counts as deleted, so the full one can be staged.
+  same revision counts as deleted, so the full one can be staged. That goes for an empty `.part` or
+  `.bak` file too, while one that has something in it is a second file.
 - A revision with two files, two notes, no note, a mistake in its note, or a link in place of a file is
   unclear. It blocks only what depends on it, or on the revisions before it.
 - A name such as `text.1.note.bak` or `text.1.NOTE` counts as a note, and never as the revision's file.

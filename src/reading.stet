@@ -27,6 +27,14 @@ fn is_note(entry: io.Entry) -> Bool {
   file.ends_with(notes.suffix) or file.contains("{notes.suffix}.")
 }
 
+// Browsers and editors give these to a file that isn't finished, or is an earlier one's backup.
+const partial_suffixes: List<Text> = [".part", ".crdownload", ".tmp", ".bak"]
+
+fn is_partial(path: Str) -> Bool {
+  name = path.lower_ascii()
+  partial_suffixes.any(suffix => name.ends_with(suffix))
+}
+
 // Returns the revision that this path in the unit's folder belongs to.
 fn revision_at(unit: Unit, path: Str) -> Id? {
   (id, _) = try revisions.parse_name(path)
@@ -125,8 +133,13 @@ fn read_clear(folder: io.Folder, id: Id, entries: [io.Entry]) -> Revision {
     fail Doubt { problem: "has a mistake in its note ({mistake.describe()})" }
   }
 
-  if files.first() is some(path) { return :noted(note, :present(path)) }
-  :noted(note, if entries.any(is_file) { :empty } else { :deleted })
+  path =
+    files.first() else return :noted(note, if entries.any(is_file) { :empty } else { :deleted })
+  if is_partial(path) {
+    fail Doubt { problem: "has only a partial or backup file ({path})" }
+  }
+
+  :noted(note, :present(path))
 }
 
 // Whether any `.note` file of an unclear revision calls it an original. Answers never are one.
