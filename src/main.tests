@@ -680,6 +680,45 @@ test "a note's backup isn't staged in place of a text that has no file" with sce
   })
 }
 
+test "any ending that begins with note makes a note, but only in a revision's name" with scenarios {
+  with_tigrinya("edition: om Afaan Oromo\n", () => {
+    for name in ["om/text.1.note", "om/text.1.note-old", "ti/text.1.Notes"] {
+      write_file("book/plants/{name}", "source: am/text.1\napproved: yes\n")
+    }
+
+    add_revision("om/answers.1.md", "am/answers.1")
+    main_host().run_function(() => io.remove("book/plants/ti/text.1.note"))
+    for path in ["meeting.notes", "plants/am/meeting.notes"] {
+      write_file("book/{path}", "minutes")
+    }
+
+    expect run_command("book --out press") == CommandResult {
+      exit_code: 1,
+      stdout: """
+        Amharic (am): complete
+          01-plants/text.md <- am/text.1
+          01-plants/answers.md <- am/answers.1 <- am/text.1
+
+        Tigrinya (ti): blocked
+          plants
+            unclear: ti/text.1 has a note whose name doesn't end in .note (ti/text.1.Notes)
+
+        Afaan Oromo (om): blocked
+          plants
+            unclear: om/text.1 has more than one note (om/text.1.note, om/text.1.note-old)
+
+        Ignored, since they're links or fit nothing in book.txt:
+          meeting.notes
+          plants/am/meeting.notes
+
+        Complete editions: 1 of 3
+        Staged: am
+
+        """,
+    }
+  })
+}
+
 test "half a download blocks its edition, and those that are translated from it" with scenarios {
   with_tigrinya("edition: om Afaan Oromo\n", () => {
     add_revision("om/text.1.md", "am/text.1")
