@@ -1380,7 +1380,10 @@ fn write_unit(unit: UnitName, world: model.World) {
     }
 
     if row.has_note { write_file("book/{path}.note", note.join("\n")) }
-    if row.has_spare_note { write_file("book/{path}.note.bak", note.join("\n")) }
+    if row.has_spare_note {
+      ending = [".note.bak", ".note-old", ".md.NOTES"][(Int(unit) + row.name.number) % 3]
+      write_file("book/{path}{ending}", note.join("\n"))
+    }
   }
 }
 

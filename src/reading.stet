@@ -46,10 +46,11 @@ spec fn is_named_for(path: Str, id: Id) -> Bool {
   revisions.parse_name(path) is some((named, _)) and named == id
 }
 
-// The name marks a file as one that's not for the press.
+// A revision's name marks its file as a note, a partial file or a backup.
 spec fn is_marked(path: Str) -> Bool {
   name = path.lower_ascii()
-  name.ends_with(".part")
+  name.contains(".note")
+    or name.ends_with(".part")
     or name.ends_with(".crdownload")
     or name.ends_with(".tmp")
     or name.ends_with(".bak")

@@ -92,8 +92,12 @@ test "a file isn't a note just because that word is in its path" {
   expect surveyed() fails Refusal { misfiled: [:folder("plants/my.note.files")] }
 }
 
-const trusted_endings: List<Text> = [".md", ".gz", ".parts", ".tabak", ".tmp-2"]
+const trusted_endings: List<Text> = [
+  ".md", ".gz", ".parts", ".tabak", ".tmp-2", ".footnote", ".not",
+]
+
 const partial_endings: List<Text> = [".part", ".crdownload", ".tmp", ".bak"]
+const note_endings: List<Text> = [".note", ".note-old", ".note_2", ".notes", ".notebook"]
 
 // Saves a file for am/text.1, with up to two of these endings, in any case. Returns its path and
 // its endings.
@@ -128,6 +132,22 @@ test "a revision's only file can be staged just if its last ending is a trusted 
     } else {
       :noted(approved, :present(path))
     }
+}
+
+test "a file with any ending that begins with note is a second note, and never the revision's file" {
+  io.remove("book/plants/am/text.1.md")
+  io.rename("book/plants/am/text.1.note", "book/plants/am/text.01.note")
+  (path, endings) = save_under_any(note_endings + [".md", ".bak"], each("", "approved: yes"))
+  if endings.any(ending => note_endings.has(ending)) {
+    expect revision("am/text.1")
+      == :unclear("has more than one note (am/text.01.note, {path})", [], true)
+  }
+}
+
+test "such an ending makes no note of a name that isn't a revision's" {
+  path = each("", "plants/", "plants/am/") + each("meeting.notes", "meeting.2024.notes")
+  Fs.files["book/{path}"] = []
+  expect surveyed().ignored == [path] and surveyed().book.materials[0].strays.is_empty()
 }
 
 test "a partial file is only mentioned as one if nothing else makes its revision unclear" {
