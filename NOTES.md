@@ -28,7 +28,7 @@
 13. An edition is never staged with any other revision of a part that's kept for it.
 14. The rules for `keep` lines change nothing for a book that has none.
 15. No extra file, link or folder that makes an original unclear ever frees its rival.
-16. No staged text, answers or drawing has a name that marks it as a partial file or a backup.
+16. No staged text, answers or drawing has a name that marks it as a note, a partial file or a backup.
 
 ## Other rules
 - A substantive revision counts from the moment that it's in the book's folder, approved or not. The
@@ -51,8 +51,7 @@
   `.bak` file too, while one that has something in it is a second file.
 - A revision with two files, two notes, no note, a mistake in its note, or a link in place of a file is
   unclear. It blocks only what depends on it, or on the revisions before it.
-- A name such as `text.1.note.bak` or `text.1.NOTE` counts as a note, and never as the revision's file.
-  But it isn't read, so its revision is unclear.
+- A name such as `text.1.note.bak` or `text.1.NOTE` counts as a note wherever it is, but isn't read.
 - A note that fits no part in book.txt blocks its unit in every edition, since it could be a
   substantive revision under the wrong name. So does a note in a folder within a language's, so a folder
   such as `am/old` can keep old files, but not their notes.

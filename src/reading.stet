@@ -27,6 +27,11 @@ fn is_note(entry: io.Entry) -> Bool {
   file.ends_with(notes.suffix) or file.contains("{notes.suffix}.")
 }
 
+// In a revision's name, any ending that begins with that word counts too, as in text.1.note-old.
+fn is_revision_note(entry: io.Entry) -> Bool {
+  is_note(entry) or entry.name.lower_ascii().contains(notes.suffix)
+}
+
 // Browsers and editors give these to a file that isn't finished, or is an earlier one's backup.
 const partial_suffixes: List<Text> = [".part", ".crdownload", ".tmp", ".bak"]
 
@@ -92,7 +97,7 @@ spec fn was_heeded(id: Id, is_original: Bool, entry: io.Entry) -> Bool {
 // Why a revision can't be trusted, such as "has no note".
 type Doubt { problem: Text }
 
-fn is_file(entry: io.Entry) -> Bool { entry.stat.kind is :file and not is_note(entry) }
+fn is_file(entry: io.Entry) -> Bool { entry.stat.kind is :file and not is_revision_note(entry) }
 
 // An empty file counts as deleted. But with no note, it still shows that there's a revision.
 fn files_among(entries: [io.Entry]) -> List<Text> {
@@ -111,7 +116,7 @@ fn read_clear(folder: io.Folder, id: Id, entries: [io.Entry]) -> Revision {
   }
 
   files = files_among(entries)
-  note_files = entries.filter(is_note).map(entry => entry.name)
+  note_files = entries.filter(is_revision_note).map(entry => entry.name)
   if entries.first_where(entry => entry.stat.kind is not :file) is some(odd) {
     fail Doubt { problem: "has something that isn't a plain file ({odd.name})" }
   }

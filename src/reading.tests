@@ -84,9 +84,9 @@ test "a note with an altered ending is still a stray if it fits nothing" {
 }
 
 test "a file isn't a note just because that word is in its path" {
-  io.rename("book/plants/am/text.1.md", "book/plants/am/text.1.notebook")
+  io.rename("book/plants/am/text.1.md", "book/plants/am/text.1.footnote")
   Fs.files["book/plants/{each("note", "am/note.md", "am/footnote.md")}"] = []
-  expect revision("am/text.1") == :noted(approved, :present("am/text.1.notebook"))
+  expect revision("am/text.1") == :noted(approved, :present("am/text.1.footnote"))
   expect surveyed().book.materials[0].strays.is_empty()
   Fs.files["book/plants/my.note.files/a.md"] = []
   expect surveyed() fails Refusal { misfiled: [:folder("plants/my.note.files")] }
