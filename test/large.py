@@ -80,6 +80,16 @@ assert all(copy.read_text().endswith(f"/{copy.parts[1]} {copy.stem} 1") for copy
 assert check("reprint").stdout == fresh.stdout
 assert check().stdout.count(".1 would be staged now\n") == len(copies)
 
+# The preview is more than a pipe holds, so the run waits between reading the book and copying it.
+command = [os.environ["PROGRAM"], "book", "--out", "emptied"]
+staging = subprocess.Popen(command, stdout=subprocess.PIPE, stderr=subprocess.PIPE, bufsize=0)
+staging.stdout.read(1)
+Path("book/u2/l3/text.1.txt").write_text("")
+output, message = staging.communicate()
+
+assert staging.returncode == 2 and b"Staged" not in output and not list(Path().glob("*emptied"))
+assert message == b"editions: book/u2/l3/text.1.txt was emptied before it could be copied\n"
+
 # However many folders are unlisted, each is named.
 unlisted = [f"{unit}/x{n}" for unit in UNITS for n in range(20)]
 for path in unlisted:
