@@ -1,6 +1,7 @@
 // These tests run the real main on a simulated machine.
 import file_details
 import io
+import sim
 import server/scenarios { CommandResult, main_host, run_command, write_file }
 import ./helpers { digest_of, with_checksum }
 import ./model
@@ -807,6 +808,35 @@ test "a source that can't be read for the record is named too" with scenarios {
 
 test "whatever fails, the editions are staged whole or not at all" with scenarios {
   with_book(() => scenarios.check_all_or_nothing("book --out press"))
+}
+
+// More than a run makes to stage the book of `with_book`.
+const file_operations = 300
+
+test "whenever a file is emptied, it's staged as if before or after the run, or the run fails"
+    with scenarios {
+  // These are an edition's own file, a drawing that's copied twice, and a source that isn't copied.
+  path = "book/plants/{each("om/text.1.odt", "am/leaf.1.svg", "en/text.1.md")}"
+  operation = each(1..=file_operations)
+  with_book(() => {
+    add_revision("en/text.1.md", "original")
+    add_revision("am/text.1.md", "en/text.1")
+    if_later = (run_command("book --out whole"), files_in("whole"))
+    (outcome, emptying) = sim.pause_at_file_operation(
+      operation,
+      1m,
+      () => run_command("book --out press"),
+      _ => write_file(path, ""),
+    )
+
+    if operation == file_operations { expect emptying is none }
+    if outcome.exit_code == 2 {
+      expect outcome.stderr.starts_with("editions: {path}") and files_in("press").is_empty()
+    } else {
+      if_earlier = (run_command("book --out emptied"), files_in("emptied"))
+      expect [if_earlier, if_later].has((outcome, files_in("press")))
+    }
+  })
 }
 
 test "two runs at once act as if one ran after the other" with scenarios {
