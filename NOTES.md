@@ -28,7 +28,8 @@
 13. An edition is never staged with any other revision of a part that's kept for it.
 14. The rules for `keep` lines change nothing for a book that has none.
 15. No extra file, link or folder that makes an original unclear ever frees its rival.
-16. No staged text, answers or drawing has a name that marks it as a note, a partial file or a backup.
+16. No staged text, answers or drawing is empty, or has a name that marks it as a note, a partial file or
+    a backup.
 
 ## Other rules
 - A substantive revision counts from the moment that it's in the book's folder, approved or not. The
@@ -65,6 +66,7 @@
 - Alphabetical order goes by character code, so `Zu` comes before `am`.
 - A file that the disk won't let the command read ends the run, and nothing is staged or reported.
   Staging reads the files of the sources too, for the record. A check doesn't read an extra file.
+- A source that's emptied during staging, and isn't itself copied, is recorded as an empty one is.
 - If no edition is complete, the `--out` folder isn't made.
 - An empty `--out` folder has to be given by its own name, and not as `.` or by a link.
 - A run that's killed may leave a folder `.partial-tree-of-NAME` beside `--out`. The next run that stages

@@ -134,6 +134,7 @@ fn main() -> u8 {
       Mistake(mistake) => ["{outline.file_name}: {mistake.describe()}"]
       reading.Refusal(refusal) => refusal.misfiled.map(describe_misfiled)
       inspecting.Refusal(refusal) => refusal.faults.map(((path, fault)) => "{path} {fault.message}")
+      staging.Emptied(emptied) => ["{emptied.path} was emptied before it could be copied"]
       OutIsInBook(_) => ["--out can't be inside the book's folder"]
     }
 

@@ -9,6 +9,9 @@ import ./layout
 import ./records { Digest, Entry, Link, Record }
 import ./revisions { Id }
 
+// A chosen file had something in it when the book was read, but not when it was copied.
+pub data Emptied { path: Text }
+
 // Staging never adds to an earlier run's folder or replaces it. So `out` can't be left with an
 // edition that has since gone stale among fresh ones, and nobody's files are lost.
 const new_folder = system.TreeOptions {
@@ -44,13 +47,15 @@ fn copy_file(folder: io.Folder, edit tree: file_trees.TreeWriter, from: Str, to:
   source = folder.open(from)
   var digest = ""
   tree.add_file(to, add => { digest = hashing.read_file(source, add) })
+  if digest == hashing.empty { fail Emptied { path: source.name } }
   digest
 }
 
 // Many chains lead to the same source, so its file is only read if `known` doesn't have it yet.
 fn link_source(folder: io.Folder, material: Material, id: Id, edit known: Digests) -> Link {
   path = material.paths_of(id).first() else return Link { id, digest: none }
-  Link { id, digest: known.get_or_insert_by(path, () => hashing.digest_of(folder, path)) }
+  digest = known.get_or_insert_by(path, () => hashing.digest_of(folder, path))
+  Link { id, digest: if digest == hashing.empty { none } else { some(digest) } }
 }
 
 fn save_record(edit tree: file_trees.TreeWriter, record: Record) {
