@@ -783,6 +783,31 @@ test "staging refuses a folder that's in use, or inside the book" with scenarios
   })
 }
 
+fn out_exists(out: Str) -> Text {
+  "editions: --out has to be a new folder: \"{out}\": it already exists\n"
+}
+
+test "an empty folder is refused just when a full one is, and a new one in it is staged"
+    with scenarios {
+  with_book(() => {
+    main_host().run_function(() => io.make_folders("press"))
+    expect run_command("book --out press") == CommandResult {
+      exit_code: 2,
+      stdout: run_command("book").stdout,
+      stderr: out_exists("press"),
+    }
+
+    expect files_in("press").is_empty()
+    expect run_command("book --out press/first").exit_code == 0
+
+    // With no complete edition, nothing is staged and nothing is refused.
+    main_host().run_function(() => io.make_folders("empty"))
+    add_revision("am/text.2.md", "original")
+    outcome = run_command("book --out {each("empty", "press")}")
+    expect outcome.exit_code == 1 and outcome.stderr == ""
+  })
+}
+
 test "a file that can't be read is named, and nothing is staged" with scenarios {
   with_book(() => {
     main_host().run_function(() => file_details.chmod("book/plants/om/text.1.odt", 0))
