@@ -864,6 +864,44 @@ test "whenever a file is emptied, it's staged as if before or after the run, or 
   })
 }
 
+type Occupant = empty_folder | file | link_to_empty_folder | broken_link
+
+// Fails if the name is taken.
+fn occupy_press(occupant: Occupant) {
+  match occupant {
+    :empty_folder => file_details.make_folder("press", 0o2770)
+    :file => io.save_new("press", "mine")
+    :link_to_empty_folder => file_details.make_symlink("elsewhere", "press")
+    :broken_link => file_details.make_symlink("nowhere", "press")
+  }
+}
+
+test "whatever is at --out is left as it is, even if it's put there during the run" with scenarios {
+  occupant = each(Occupant.all)
+  operation = each(1..=file_operations)
+  with_book(() => {
+    main_host().run_function(() => io.make_folders("elsewhere"))
+    (outcome, made) = sim.pause_at_file_operation(
+      operation,
+      1m,
+      () => run_command("book --out press"),
+      _ => main_host().run_function(() => {
+        occupy_press(occupant) catch io.Error { reason: :exists, .. } { return none }
+        some(file_details.metadata("press", follow: false))
+      }),
+    )
+
+    if made is some(some(earlier)) {
+      expect outcome.exit_code == 2 and outcome.stderr == out_exists("press")
+      expect main_host().run_function(() => file_details.metadata("press", follow: false))
+        == earlier
+      expect files_in("press").is_empty() and files_in("elsewhere").is_empty()
+    } else {
+      expect outcome.exit_code == 0 and operation > 1
+    }
+  })
+}
+
 test "two runs at once act as if one ran after the other" with scenarios {
   second = each("book --out press", "book")
   with_book(() => scenarios.check_concurrent("book --out press", second, busy: ["busy"]))

@@ -112,7 +112,7 @@ pub fn stage(folder: io.Folder, book: Book, complete: [Edition], out: Path) {
   ]
   claim file_trees.save_tree_with.calls.size <= 1
   claim before file_trees.save_tree_with(to, options, _) {
-    to == out and not options.replace_target
+    to == out and not options.replace_target and not options.allow_empty_target
   }
 
   // Only the editions' own files are copied, each to its own place.
