@@ -16,7 +16,8 @@
 4. A unit and its answers always come from the same revision of the original text. Even a minor
    revision is a different one.
 5. An edition is staged whole or not at all: every unit, with its text, answers and drawings.
-6. A preview changes nothing, and staging never changes or removes a file that was already there.
+6. A preview changes nothing, and staging never changes, replaces or removes a file or folder that was
+   already there, even an empty one at `--out`.
 7. Nothing is staged from a book that has an unlisted folder.
 8. No edition is given another folder's bare drawing while any folder's newest version of it has labels.
 9. In all complete editions, each text or drawing goes back to the same folder's original.
@@ -67,8 +68,7 @@
 - A file that the disk won't let the command read ends the run, and nothing is staged or reported.
   Staging reads the files of the sources too, for the record. A check doesn't read an extra file.
 - A source that's emptied during staging, and isn't itself copied, is recorded as an empty one is.
-- If no edition is complete, the `--out` folder isn't made.
-- An empty `--out` folder has to be given by its own name, and not as `.` or by a link.
+- If no edition is complete, the `--out` folder isn't made, and one that's already there isn't refused.
 - A run that's killed may leave a folder `.partial-tree-of-NAME` beside `--out`. The next run that stages
   there removes it.
 - A record is damaged if any byte of it differs from what staging wrote, even a line ending, or if it

@@ -111,9 +111,7 @@ fn check_or_run(options: Options) -> Bool {
 fn print(text: Str) { io.with_stdout(add => add(text)) }
 
 fn describe_staging_failure(failure: error.Error) -> Text {
-  if failure.code == "exists" {
-    return "--out has to be a new or empty folder: {failure.detail()}"
-  }
+  if failure.code == "exists" { return "--out has to be a new folder: {failure.detail()}" }
 
   "couldn't stage: {failure.detail()}"
 }

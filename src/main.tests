@@ -773,8 +773,7 @@ test "staging refuses a folder that's in use, or inside the book" with scenarios
     write_file("press/cover.txt", "mine")
     outcome = run_command("book --out press")
     expect outcome.exit_code == 2
-    expect outcome.stderr
-      == "editions: --out has to be a new or empty folder: \"press\": it already exists\n"
+    expect outcome.stderr == out_exists("press")
     expect files_in("press") == ["cover.txt = mine"]
     expect run_command("book --out {each("book", "book/press")}") == CommandResult {
       exit_code: 2,

@@ -13,12 +13,12 @@ import ./revisions { Id }
 pub data Emptied { path: Text }
 
 // Staging never adds to an earlier run's folder or replaces it. So `out` can't be left with an
-// edition that has since gone stale among fresh ones, and nobody's files are lost.
+// edition that has since gone stale among fresh ones, and nobody's files are lost. Nor does it take
+// an empty folder's place, which would lose that folder's group.
 const new_folder = system.TreeOptions {
   max_total_bytes: Size.largest(),
   max_entries: Size.largest(),
   mode: 0o666,
-  allow_empty_target: true,
 }
 
 // Copying `from` to `to` puts this file of the edition's chapter where it belongs.
@@ -134,6 +134,9 @@ pub fn stage(folder: io.Folder, book: Book, complete: [Edition], out: Path) {
   claim if succeeds {
     every edition in complete { was_edition_copied(edition) and was_recorded(edition) }
   }
+
+  // The save would refuse it too, but would give another reason for a path such as `.`.
+  if io.exists(out) { fail io.error(out, :exists).error() }
 
   file_trees.save_tree_with(
     out,

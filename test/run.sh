@@ -43,7 +43,15 @@ add_revision plants/ti/leaf.1.svg am/leaf.1
 expect_exit 2 book --out first
 test ! -e first/ti
 
-mkdir second
+# An empty folder for the press's group is refused, and left as it is.
+mkdir -m 2770 press
+earlier=$(ls -ldi press)
+for out in press press/ press/. .; do
+  expect_exit 2 book --out "$out"
+  grep -qF -e '--out has to be a new folder' output
+  test "$(ls -ldi press)" = "$earlier"
+done
+
 expect_exit 0 book --out second
 cmp book/water/ti/text.2.md second/ti/02-water/text.md
 
