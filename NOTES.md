@@ -1,12 +1,12 @@
 # Notes
 
 ## Open questions about the spec
-- **May a kept revision be staged once it's stale or unapproved, or has no partner from the same source
-  revision?** No. Rules 1, 2 and 4 outrank a `keep` line, so the edition is blocked with the usual line,
-  and no other revision stands in. A kept revision only outlasts minor changes.
-- **May keeping the text hold back the answers, or the other way round?** Yes, since rule 4 pairs them.
-  The part that isn't kept gets its newest revision that fits, and the preview says why a newer one was
-  passed over.
+- **Is a name "otherwise a revision's" if it could never have been staged?** Taken as no. So
+  `am/meeting.2024.notes`, `am/txet.2.note-old`, `am/old/text.1.notes` and `am/text.1.note~` are listed as
+  ignored, and block nothing.
+- **Should a check fail a folder that an earlier version staged with an empty file, a note or a partial
+  file?** Taken as no, since the rule is for staging. It's judged by today's book like any other, so it
+  can be fit. README.md says to stage it again.
 
 ## Rules that must always hold
 1. Nothing is staged unless it's approved, along with everything that it was made from.
@@ -37,6 +37,8 @@
   revisions before it and all that was made from them are then out of date, even in its own language.
 - The newest usable text that has usable answers is chosen, and then the newest of those answers. The
   preview says why a newer revision was passed over. Where a part is kept, only that revision counts.
+- Rules 1, 2 and 4 outrank a `keep` line. Keeping the text may hold back the answers, or the other way
+  round, and the preview then says why a newer revision was passed over.
 - A `keep` line has no extension, so `om/text.1.md` is refused. Its number may have leading zeros, as a
   file's may. A mistake in it is reported only once the other lines of book.txt have none.
 - An edition whose kept drawing can't be used doesn't share another folder's, and the preview says only
@@ -47,18 +49,20 @@
   against two originals alone, an original stays current until a later revision has a clear note and is
   substantive.
 - For that rule, each plain `.note` file of an unclear text or drawing is read, even if there are several.
-  One line `source: original` is enough, whatever the other lines or notes say.
+  One line `source: original` is enough, whatever the other lines or notes say, and even if those aren't
+  UTF-8. A note that's saved as UTF-16 has no line that can be read.
 - An empty file with no note is still a revision, and is unclear. An empty file beside a full one for the
   same revision counts as deleted, so the full one can be staged. That goes for an empty `.part` or
   `.bak` file too, while one that has something in it is a second file.
-- A revision with two files, two notes, no note, a mistake in its note, or a link in place of a file is
-  unclear. It blocks only what depends on it, or on the revisions before it.
+- A revision with two files, two notes, no note or a mistake in its note is unclear. So is one with a link
+  or a folder that's named for it, such as `am/text.1.assets`. Unless it's a rival original, it blocks only
+  what depends on it, or on the revisions before it.
 - A name such as `text.1.note.bak` or `text.1.NOTE` counts as a note wherever it is, but isn't read.
 - A note that fits no part in book.txt blocks its unit in every edition, since it could be a
   substantive revision under the wrong name. So does a note in a folder within a language's, so a folder
   such as `am/old` can keep old files, but not their notes.
-- Other files that don't fit, links, and folders within a language's folder are listed as ignored. Only
-  hidden files and folders are skipped silently.
+- Other files that don't fit are listed as ignored. So are links, and folders within a language's folder,
+  unless they're named for a revision. Only hidden files and folders are skipped silently.
 - A part in a folder that isn't an edition's is listed as not used, by its newest revision, unless one of
   an edition's revisions comes from it, or an edition shares it or a drawing that was made from it.
 - A name that counts as a note gets the book refused if it's beside book.txt, unless it's hidden or a
