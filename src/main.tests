@@ -6,12 +6,11 @@ import server/scenarios { CommandResult, main_host, run_command, write_file }
 import ./helpers { digest_of, with_checksum }
 import ./model
 
-const wordless = "approved: yes\nwords: no"
-
-// Adds a revision of the unit on plants. The file holds its own name.
-fn add_revision(name: Str, source: Str, more: Str = "approved: yes") {
-  write_file("book/plants/{name}", name)
-  write_file("book/plants/{name.cut_last('.').0}.note", "source: {source}\n{more}\n")
+// Saves a revision's file, which holds its own path, and its note. `more` has the note's lines
+// after the source and the approval.
+fn add_revision(path: Str, source: Str, more: Str = "", approved: Str = "yes") {
+  write_file("book/{path}", path)
+  write_file("book/{path.cut_last('.').0}.note", "source: {source}\napproved: {approved}\n{more}")
 }
 
 // Runs a test's commands on a book whose two editions are complete.
@@ -23,11 +22,11 @@ fn with_book(scene: fn()) {
         + "unit: plants\ndrawing: leaf\n",
     )
 
-    add_revision("am/text.1.md", "original")
-    add_revision("am/answers.1.md", "am/text.1")
-    add_revision("am/leaf.1.svg", "original", wordless)
-    add_revision("om/text.1.odt", "am/text.1")
-    add_revision("om/answers.1.md", "am/answers.1")
+    add_revision("plants/am/text.1.md", "original")
+    add_revision("plants/am/answers.1.md", "am/text.1")
+    add_revision("plants/am/leaf.1.svg", "original", "words: no")
+    add_revision("plants/om/text.1.odt", "am/text.1")
+    add_revision("plants/om/answers.1.md", "am/answers.1")
     scene()
   })
 }
@@ -37,10 +36,10 @@ fn with_book(scene: fn()) {
 fn with_tigrinya(more: Str, scene: fn()) {
   scenarios.run(main, autostart: false, () => {
     write_file("book/book.txt", "edition: am Amharic\nedition: ti Tigrinya\nunit: plants\n{more}")
-    add_revision("am/text.1.md", "original")
-    add_revision("am/answers.1.md", "am/text.1")
-    add_revision("ti/text.1.md", "am/text.1")
-    add_revision("ti/answers.1.md", "am/answers.1")
+    add_revision("plants/am/text.1.md", "original")
+    add_revision("plants/am/answers.1.md", "am/text.1")
+    add_revision("plants/ti/text.1.md", "am/text.1")
+    add_revision("plants/ti/answers.1.md", "am/answers.1")
     scene()
   })
 }
@@ -68,8 +67,8 @@ test "the preview shows where each file of a complete edition comes from" with s
 
 test "the preview shows blockers, what was passed over and what was ignored" with scenarios {
   with_book(() => {
-    add_revision("am/leaf.2.svg", "original")
-    add_revision("am/text.2.md", "original", "approved: no\nchange: minor")
+    add_revision("plants/am/leaf.2.svg", "original")
+    add_revision("plants/am/text.2.md", "original", "change: minor", approved: "no")
     write_file("book/plants/om/\u{1b}[2J", "")
     expect run_command("book") == CommandResult {
       exit_code: 1,
@@ -101,15 +100,9 @@ test "what was passed over in a later unit is shown under that unit" with scenar
       "book/book.txt",
       "edition: am\nfolder: om\nunit: plants\ndrawing: leaf\nunit: water\n",
     )
-    for (name, note) in [
-      ("text.1", "source: original\napproved: yes"),
-      ("text.2", "source: original\napproved: no\nchange: minor"),
-      ("answers.1", "source: am/text.1\napproved: yes"),
-    ] {
-      write_file("book/water/am/{name}.md", name)
-      write_file("book/water/am/{name}.note", note)
-    }
-
+    add_revision("water/am/text.1.md", "original")
+    add_revision("water/am/text.2.md", "original", "change: minor", approved: "no")
+    add_revision("water/am/answers.1.md", "am/text.1")
     expect run_command("book") == CommandResult {
       stdout: """
         am (am): complete
@@ -165,8 +158,7 @@ test "a revision in a misspelled folder gets the book refused" with scenarios {
   )
 
   with_tigrinya("", () => {
-    write_file("book/{path}.md", path)
-    write_file("book/{path}.note", "source: original\napproved: yes\n")
+    add_revision("{path}.md", "original")
     expect_refused([unlisted(folder)])
   })
 }
@@ -236,12 +228,11 @@ test "hidden names, links and what's deeper or skipped don't get the book refuse
 
 test "a listed source may begin at any revision, and a skipped folder isn't read" with scenarios {
   with_tigrinya("folder: en\nskip: drafts\n", () => {
-    add_revision("en/text.3.md", "original")
-    add_revision("am/text.2.md", "en/text.3")
-    add_revision("am/answers.1.md", "am/text.2")
-    add_revision("ti/text.1.md", "am/text.2")
-    write_file("book/drafts/am/text.1.md", "drafts/am/text.1")
-    write_file("book/drafts/am/text.1.note", "source: original\napproved: yes\n")
+    add_revision("plants/en/text.3.md", "original")
+    add_revision("plants/am/text.2.md", "en/text.3")
+    add_revision("plants/am/answers.1.md", "am/text.2")
+    add_revision("plants/ti/text.1.md", "am/text.2")
+    add_revision("drafts/am/text.1.md", "original")
     expect run_command("book") == CommandResult {
       stdout: """
         Amharic (am): complete
@@ -280,8 +271,8 @@ test "a revision that's saved a folder too deep blocks its unit" with scenarios 
 test "a translation with no note doesn't block others whose source joined the book late"
     with scenarios {
   with_book(() => {
-    add_revision("en/text.7.md", "original")
-    add_revision("am/text.1.md", "en/text.7")
+    add_revision("plants/en/text.7.md", "original")
+    add_revision("plants/am/text.1.md", "en/text.7")
     write_file("book/plants/ti/text.1.md", "")
     outcome = run_command("book --out press")
     expect outcome.exit_code == 0 and outcome.stdout.ends_with("Staged: am, om\n")
@@ -290,8 +281,8 @@ test "a translation with no note doesn't block others whose source joined the bo
 
 test "a revision in a listed folder that no edition uses is named in the preview" with scenarios {
   with_book(() => {
-    add_revision("en/text.1.md", "am/text.1")
-    add_revision("en/text.2.md", "am/text.1")
+    add_revision("plants/en/text.1.md", "am/text.1")
+    add_revision("plants/en/text.2.md", "am/text.1")
     outcome = run_command("book")
     expect outcome.exit_code == 0
     expect outcome.stdout.ends_with(
@@ -328,8 +319,8 @@ test "wherever a revision is saved, the book is refused or the preview shows a c
 
 test "a bare drawing isn't shared while another folder has it with labels" with scenarios {
   with_tigrinya("folder: art\ndrawing: leaf\n", () => {
-    add_revision("art/leaf.1.svg", "original", wordless)
-    add_revision("am/leaf.1.svg", "art/leaf.1")
+    add_revision("plants/art/leaf.1.svg", "original", "words: no")
+    add_revision("plants/am/leaf.1.svg", "art/leaf.1")
     expect run_command("book --out press") == CommandResult {
       exit_code: 1,
       stdout: """
@@ -355,10 +346,10 @@ test "a bare drawing isn't shared while another folder has it with labels" with 
 
 test "a bare drawing doesn't stand in for labeled ones that have gone stale" with scenarios {
   with_tigrinya("folder: art\ndrawing: leaf\n", () => {
-    add_revision("art/leaf.1.svg", "original", wordless)
-    add_revision("am/leaf.1.svg", "art/leaf.1")
-    add_revision("ti/leaf.1.svg", "am/leaf.1")
-    add_revision("art/leaf.2.svg", "original", wordless)
+    add_revision("plants/art/leaf.1.svg", "original", "words: no")
+    add_revision("plants/am/leaf.1.svg", "art/leaf.1")
+    add_revision("plants/ti/leaf.1.svg", "am/leaf.1")
+    add_revision("plants/art/leaf.2.svg", "original", "words: no")
     expect run_command("book --out press") == CommandResult {
       exit_code: 1,
       stdout: """
@@ -381,12 +372,12 @@ test "a bare drawing doesn't stand in for labeled ones that have gone stale" wit
 test "a drawing is shared once its labels are gone, and an edition's own may be bare"
     with scenarios {
   with_tigrinya("drawing: leaf\nfolder: art\ndrawing: root\n", () => {
-    add_revision("art/leaf.1.svg", "original", wordless)
-    add_revision("am/leaf.1.svg", "art/leaf.1")
-    add_revision("am/leaf.2.svg", "art/leaf.1", wordless)
-    add_revision("art/root.1.svg", "original", wordless)
-    add_revision("am/root.1.svg", "art/root.1")
-    add_revision("ti/root.1.svg", "art/root.1", wordless)
+    add_revision("plants/art/leaf.1.svg", "original", "words: no")
+    add_revision("plants/am/leaf.1.svg", "art/leaf.1")
+    add_revision("plants/am/leaf.2.svg", "art/leaf.1", "words: no")
+    add_revision("plants/art/root.1.svg", "original", "words: no")
+    add_revision("plants/am/root.1.svg", "art/root.1")
+    add_revision("plants/ti/root.1.svg", "art/root.1", "words: no")
     expect run_command("book") == CommandResult {
       stdout: """
         Amharic (am): complete
@@ -411,12 +402,12 @@ test "a drawing is shared once its labels are gone, and an edition's own may be 
 test "a translation that's wrongly called an original blocks its unit in every edition"
     with scenarios {
   with_tigrinya("drawing: leaf\n", () => {
-    add_revision("am/text.2.md", "original")
-    add_revision("am/answers.1.md", "am/text.2")
-    add_revision("ti/text.1.md", "original")
-    add_revision("ti/answers.1.md", "ti/text.1")
-    add_revision("am/leaf.1.svg", "original")
-    add_revision("ti/leaf.1.svg", "original")
+    add_revision("plants/am/text.2.md", "original")
+    add_revision("plants/am/answers.1.md", "am/text.2")
+    add_revision("plants/ti/text.1.md", "original")
+    add_revision("plants/ti/answers.1.md", "ti/text.1")
+    add_revision("plants/am/leaf.1.svg", "original")
+    add_revision("plants/ti/leaf.1.svg", "original")
     expect run_command("book") == CommandResult {
       exit_code: 1,
       stdout: """
@@ -441,8 +432,8 @@ test "a false original keeps its rival while the true one's next revision has no
     with scenarios {
   with_tigrinya("", () => {
     write_file("book/plants/am/text.2.md", "am/text.2.md")
-    add_revision("ti/text.1.md", "original")
-    add_revision("ti/answers.1.md", "ti/text.1")
+    add_revision("plants/ti/text.1.md", "original")
+    add_revision("plants/ti/answers.1.md", "ti/text.1")
     expect run_command("book") == CommandResult {
       exit_code: 1,
       stdout: """
@@ -465,10 +456,10 @@ test "a false original keeps its rival while the true one's next revision has no
 
 test "a backup beside the true original doesn't let a false one through" with scenarios {
   with_tigrinya("", () => {
-    add_revision("am/text.2.md", "original")
-    add_revision("am/answers.1.md", "am/text.2")
-    add_revision("ti/text.1.md", "original")
-    add_revision("ti/answers.1.md", "ti/text.1")
+    add_revision("plants/am/text.2.md", "original")
+    add_revision("plants/am/answers.1.md", "am/text.2")
+    add_revision("plants/ti/text.1.md", "original")
+    add_revision("plants/ti/answers.1.md", "ti/text.1")
     for number in 1..=2 { write_file("book/plants/am/text.{number}.md.bak", "backup") }
     expect run_command("book --out press") == CommandResult {
       exit_code: 1,
@@ -495,7 +486,7 @@ test "a drawing is still an original if its note has a mistake elsewhere" with s
   with_tigrinya("drawing: leaf\n", () => {
     write_file("book/plants/am/leaf.1.svg", "am/leaf.1.svg")
     write_file("book/plants/am/leaf.1.note", "approved: yse\nsource: original\n")
-    add_revision("ti/leaf.1.svg", "original")
+    add_revision("plants/ti/leaf.1.svg", "original")
     expect run_command("book") == CommandResult {
       exit_code: 1,
       stdout: """
@@ -555,9 +546,9 @@ test "emptying any revision's file does what deleting it does, but for the words
 
   change = each("minor", "substantive")
   with_book(() => {
-    add_revision("am/leaf.2.svg", "original", "{wordless}\nchange: {change}")
-    add_revision("om/text.2.md", "am/text.1", "approved: yes\nchange: {change}")
-    add_revision("om/answers.2.md", "am/answers.1", "approved: yes\nchange: {change}")
+    add_revision("plants/am/leaf.2.svg", "original", "words: no\nchange: {change}")
+    add_revision("plants/om/text.2.md", "am/text.1", "change: {change}")
+    add_revision("plants/om/answers.2.md", "am/answers.1", "change: {change}")
     write_file("book/plants/{path}", "")
     emptied = run_command("book --out emptied")
     main_host().run_function(() => io.remove(system.any_path("book/plants/{path}")))
@@ -613,7 +604,7 @@ fn record_of(code: Str, lines: [Str]) -> Text {
     words = line.words().list()
     body += "file: 01-plants/{words[0]}\n"
     for file in words[1..] {
-      body += "revision: {file.cut_last('.').0} {digest_of(file)}\n"
+      body += "revision: {file.cut_last('.').0} {digest_of("plants/{file}")}\n"
     }
 
     body += "\n"
@@ -624,9 +615,9 @@ fn record_of(code: Str, lines: [Str]) -> Text {
 
 fn staged_amharic(leaf_chain: Str = "am/leaf.1.svg") -> List<Text> {
   [
-    "am/01-plants/answers.md = am/answers.1.md",
-    "am/01-plants/leaf.svg = am/leaf.1.svg",
-    "am/01-plants/text.md = am/text.1.md",
+    "am/01-plants/answers.md = plants/am/answers.1.md",
+    "am/01-plants/leaf.svg = plants/am/leaf.1.svg",
+    "am/01-plants/text.md = plants/am/text.1.md",
     record_of("am", [
       "text.md am/text.1.md",
       "answers.md am/answers.1.md am/text.1.md",
@@ -643,9 +634,9 @@ test "the complete editions are copied after the preview, and the book is left a
       == CommandResult { stdout: run_command("book").stdout + "Staged: am, om\n" }
     expect files_in("press")
       == staged_amharic() + [
-        "om/01-plants/answers.md = om/answers.1.md",
-        "om/01-plants/leaf.svg = am/leaf.1.svg",
-        "om/01-plants/text.odt = om/text.1.odt",
+        "om/01-plants/answers.md = plants/om/answers.1.md",
+        "om/01-plants/leaf.svg = plants/am/leaf.1.svg",
+        "om/01-plants/text.odt = plants/om/text.1.odt",
         record_of("om", [
           "text.odt om/text.1.odt am/text.1.md",
           "answers.md om/answers.1.md am/answers.1.md am/text.1.md",
@@ -659,11 +650,11 @@ test "the complete editions are copied after the preview, and the book is left a
 
 test "nothing of a blocked edition is copied" with scenarios {
   with_book(() => {
-    add_revision("om/answers.1.md", "am/answers.1", "approved: no")
+    add_revision("plants/om/answers.1.md", "am/answers.1", approved: "no")
     expect run_command("book --out press").exit_code == 1
     expect files_in("press") == staged_amharic()
 
-    add_revision("am/text.2.md", "original")
+    add_revision("plants/am/text.2.md", "original")
     outcome = run_command("book --out later")
     expect outcome.exit_code == 1 and outcome.stdout.ends_with("0 of 2\nNothing was staged.\n")
     expect files_in("later").is_empty()
@@ -687,7 +678,7 @@ test "any ending that begins with note makes a note, but only in a revision's na
       write_file("book/plants/{name}", "source: am/text.1\napproved: yes\n")
     }
 
-    add_revision("om/answers.1.md", "am/answers.1")
+    add_revision("plants/om/answers.1.md", "am/answers.1")
     main_host().run_function(() => io.remove("book/plants/ti/text.1.note"))
     for path in ["meeting.notes", "plants/am/meeting.notes"] {
       write_file("book/{path}", "minutes")
@@ -722,9 +713,9 @@ test "any ending that begins with note makes a note, but only in a revision's na
 
 test "half a download blocks its edition, and those that are translated from it" with scenarios {
   with_tigrinya("edition: om Afaan Oromo\n", () => {
-    add_revision("om/text.1.md", "am/text.1")
-    add_revision("om/answers.1.md", "am/answers.1")
-    add_revision("ti/text.1.md", "om/text.1")
+    add_revision("plants/om/text.1.md", "am/text.1")
+    add_revision("plants/om/answers.1.md", "am/answers.1")
+    add_revision("plants/ti/text.1.md", "om/text.1")
     write_file("book/plants/om/text.1.md", "")
     write_file("book/plants/om/text.1.md.part", "half")
     expect run_command("book --out press") == CommandResult {
@@ -801,7 +792,7 @@ test "an empty folder is refused just when a full one is, and a new one in it is
 
     // With no complete edition, nothing is staged and nothing is refused.
     main_host().run_function(() => io.make_folders("empty"))
-    add_revision("am/text.2.md", "original")
+    add_revision("plants/am/text.2.md", "original")
     outcome = run_command("book --out {each("empty", "press")}")
     expect outcome.exit_code == 1 and outcome.stderr == ""
   })
@@ -819,8 +810,8 @@ test "a file that can't be read is named, and nothing is staged" with scenarios 
 
 test "a source that can't be read for the record is named too" with scenarios {
   with_book(() => {
-    add_revision("en/text.1.md", "original")
-    add_revision("am/text.1.md", "en/text.1")
+    add_revision("plants/en/text.1.md", "original")
+    add_revision("plants/am/text.1.md", "en/text.1")
     main_host().run_function(() => file_details.chmod("book/plants/en/text.1.md", 0))
     expect run_command("book").exit_code == 0
     outcome = run_command("book --out press")
@@ -843,8 +834,8 @@ test "whenever a file is emptied, it's staged as if before or after the run, or 
   path = "book/plants/{each("om/text.1.odt", "am/leaf.1.svg", "en/text.1.md")}"
   operation = each(1..=file_operations)
   with_book(() => {
-    add_revision("en/text.1.md", "original")
-    add_revision("am/text.1.md", "en/text.1")
+    add_revision("plants/en/text.1.md", "original")
+    add_revision("plants/am/text.1.md", "en/text.1")
     if_later = (run_command("book --out whole"), files_in("whole"))
     (outcome, emptying) = sim.pause_at_file_operation(
       operation,
@@ -906,12 +897,6 @@ test "two runs at once act as if one ran after the other" with scenarios {
   with_book(() => scenarios.check_concurrent("book --out press", second, busy: ["busy"]))
 }
 
-// Adds an approved revision, given as UNIT/LANGUAGE/PART.NUMBER. Its file holds that name.
-fn add_approved(name: Str, source: Str, more: Str = "") {
-  write_file("book/{name}.md", name)
-  write_file("book/{name}.note", "source: {source}\napproved: yes\n{more}")
-}
-
 const three_editions =
   "edition: am Amharic\nedition: om Afaan Oromo\nedition: ti Tigrinya\nfolder: art\n"
 
@@ -920,13 +905,13 @@ fn with_press(scene: fn()) {
   scenarios.run(main, autostart: false, () => {
     write_file("book/book.txt", "{three_editions}unit: plants\nunit: water\ndrawing: drop\n")
     for unit in ["plants", "water"] {
-      add_approved("{unit}/am/text.1", "original")
-      add_approved("{unit}/am/answers.1", "am/text.1")
-      add_approved("{unit}/om/text.1", "am/text.1")
-      add_approved("{unit}/om/answers.1", "am/answers.1")
+      add_revision("{unit}/am/text.1.md", "original")
+      add_revision("{unit}/am/answers.1.md", "am/text.1")
+      add_revision("{unit}/om/text.1.md", "am/text.1")
+      add_revision("{unit}/om/answers.1.md", "am/answers.1")
     }
 
-    add_approved("water/art/drop.1", "original", "words: no")
+    add_revision("water/art/drop.1.md", "original", "words: no")
     expect run_command("book --out press") == CommandResult {
       exit_code: 1,
       stdout: """
@@ -966,8 +951,8 @@ test "a staged folder is checked again as the book and the folder change" with s
   with_press(() => {
     // Minor revisions leave it fit.
     write_file("book/plants/am/text.1.md", "")
-    add_approved("plants/am/text.2", "original", "change: minor")
-    add_approved("plants/am/answers.2", "am/text.2", "change: minor")
+    add_revision("plants/am/text.2.md", "original", "change: minor")
+    add_revision("plants/am/answers.2.md", "am/text.2", "change: minor")
     write_file("press/am/.DS_Store", "x")
     write_file("press/letter.txt", "Dear printer\n")
     expect run_command("book --check press") == CommandResult {
@@ -988,7 +973,7 @@ test "a staged folder is checked again as the book and the folder change" with s
     }
 
     // Files are edited in place, in the book and at the press.
-    add_approved("plants/om/text.1", "am/text.2")
+    add_revision("plants/om/text.1.md", "am/text.2")
     write_file("book/water/am/text.1.md", "edited")
     write_file("press/om/02-water/text.md", "retyped")
     write_file("press/om/02-water/old/text.md", "spare")
@@ -1024,13 +1009,13 @@ test "a staged folder is checked again as the book and the folder change" with s
     }
 
     // Those edits are undone, but now the notes stand in the way.
-    add_approved("plants/om/text.1", "am/text.1")
-    add_approved("water/am/text.1", "original")
-    write_file("press/om/02-water/text.md", "water/om/text.1")
+    add_revision("plants/om/text.1.md", "am/text.1")
+    add_revision("water/am/text.1.md", "original")
+    write_file("press/om/02-water/text.md", "water/om/text.1.md")
     write_file("book/plants/om/answers.1.note", "source: am/answers.1\napproved: no\n")
-    add_approved("water/am/text.2", "original")
-    add_approved("water/am/answers.2", "am/text.2")
-    add_approved("water/am/drop.1", "art/drop.1")
+    add_revision("water/am/text.2.md", "original")
+    add_revision("water/am/answers.2.md", "am/text.2")
+    add_revision("water/am/drop.1.md", "art/drop.1")
     expect run_command("book --check press") == CommandResult {
       exit_code: 1,
       stdout: """
@@ -1072,8 +1057,8 @@ test "a staged folder is checked again as the book and the folder change" with s
 
     // One unit makes way for another, and the first gets a false original.
     write_file("book/book.txt", "{three_editions}unit: plants\nunit: soil\nskip: water\n")
-    add_approved("plants/om/answers.1", "am/answers.1")
-    add_approved("plants/ti/text.1", "original")
+    add_revision("plants/om/answers.1.md", "am/answers.1")
+    add_revision("plants/ti/text.1.md", "original")
     expect run_command("book --check press") == CommandResult {
       exit_code: 1,
       stdout: """
@@ -1270,11 +1255,11 @@ test "there's no report if a link stands in for an edition's folder" with scenar
 
 // Gives the unit an approved text and answers in each language, which all come from the Amharic.
 fn add_finished(unit: Str, languages: [Str]) {
-  add_approved("{unit}/am/text.1", "original")
-  add_approved("{unit}/am/answers.1", "am/text.1")
+  add_revision("{unit}/am/text.1.md", "original")
+  add_revision("{unit}/am/answers.1.md", "am/text.1")
   for language in languages {
-    add_approved("{unit}/{language}/text.1", "am/text.1")
-    add_approved("{unit}/{language}/answers.1", "am/answers.1")
+    add_revision("{unit}/{language}/text.1.md", "am/text.1")
+    add_revision("{unit}/{language}/answers.1.md", "am/answers.1")
   }
 }
 
@@ -1284,10 +1269,10 @@ test "a kept revision is staged for its edition alone, and only settles a check'
     write_file("book/book.txt", "{three_editions}unit: water\nkeep: om/text.1\nunit: soil\n")
     for unit in ["water", "soil"] {
       add_finished(unit, ["om", "ti"])
-      add_approved("{unit}/om/text.2", "am/text.1", "change: minor")
+      add_revision("{unit}/om/text.2.md", "am/text.1", "change: minor")
     }
 
-    add_approved("water/ti/text.2", "om/text.2", "change: minor")
+    add_revision("water/ti/text.2.md", "om/text.2", "change: minor")
     expect run_command("book --out press") == CommandResult {
       stdout: """
         Amharic (am): complete
@@ -1314,7 +1299,7 @@ test "a kept revision is staged for its edition alone, and only settles a check'
         """,
     }
 
-    expect files_in("press").has("om/01-water/text.md = water/om/text.1")
+    expect files_in("press").has("om/01-water/text.md = water/om/text.1.md")
     no_findings = CommandResult {
       stdout: "Amharic (am): fit to print\n\nAfaan Oromo (om): fit to print\n\n"
         + "Tigrinya (ti): fit to print\n\nFit to print: 3 of 3\n",
@@ -1357,11 +1342,10 @@ test "the preview marks what's kept, even if it's the newest, but not where it's
     )
 
     add_finished("water", ["om"])
-    add_approved("water/am/drop.1", "original", "words: no")
-    add_approved("water/am/drop.2", "original", "words: no\nchange: minor")
-    add_approved("water/om/answers.2", "am/answers.1", "change: minor")
-    write_file("book/water/om/answers.3.md", "a draft")
-    write_file("book/water/om/answers.3.note", "source: am/answers.1\napproved: no\nchange: minor")
+    add_revision("water/am/drop.1.md", "original", "words: no")
+    add_revision("water/am/drop.2.md", "original", "words: no\nchange: minor")
+    add_revision("water/om/answers.2.md", "am/answers.1", "change: minor")
+    add_revision("water/om/answers.3.md", "am/answers.1", "change: minor", approved: "no")
     expect run_command("book") == CommandResult {
       stdout: """
         Amharic (am): complete
@@ -1388,9 +1372,9 @@ test "an edition is blocked if a kept revision or its file isn't there" with sce
       "{three_editions}unit: water\ndrawing: drop\nkeep: om/text.7\nkeep: ti/drop.1\n",
     )
     add_finished("water", ["om", "ti"])
-    add_approved("water/am/drop.1", "original", "words: no")
+    add_revision("water/am/drop.1.md", "original", "words: no")
     write_file("book/water/ti/drop.1.note", "source: am/drop.1\napproved: yes\nwords: no\n")
-    add_approved("water/ti/drop.2", "am/drop.1", "words: no\nchange: minor")
+    add_revision("water/ti/drop.2.md", "am/drop.1", "words: no\nchange: minor")
     expect run_command("book --out press") == CommandResult {
       exit_code: 1,
       stdout: """
