@@ -13,39 +13,48 @@ fn add_revision(path: Str, source: Str, more: Str = "", approved: Str = "yes") {
   write_file("book/{path.cut_last('.').0}.note", "source: {source}\napproved: {approved}\n{more}")
 }
 
-// Runs a test's commands on a book whose two editions are complete.
-fn with_book(scene: fn()) {
-  scenarios.run(main, autostart: false, () => {
-    write_file(
-      "book/book.txt",
-      "edition: am Amharic\nedition: om Afaan Oromo\nfolder: en\nfolder: ti\n"
-        + "unit: plants\ndrawing: leaf\n",
-    )
-
-    add_revision("plants/am/text.1.md", "original")
-    add_revision("plants/am/answers.1.md", "am/text.1")
-    add_revision("plants/am/leaf.1.svg", "original", "words: no")
-    add_revision("plants/om/text.1.odt", "am/text.1")
-    add_revision("plants/om/answers.1.md", "am/answers.1")
-    scene()
-  })
+// The book that a test starts from. All of its revisions are approved.
+data Sample {
+  outline: Text,  // what book.txt says
+  // Each text gets answers beside it. The Amharic is the original, and the rest translate it.
+  texts: List<Text> = [],
+  drawings: List<Text> = [],  // originals without words
 }
 
-// Runs a test's commands on a book with a text and answers in Amharic and Tigrinya. `more` has the
-// last lines of book.txt.
-fn with_tigrinya(more: Str, scene: fn()) {
+// Both editions are complete, and share the leaf.
+const oromo_book = Sample {
+  outline: "edition: am Amharic\nedition: om Afaan Oromo\nfolder: en\nfolder: ti\n"
+    + "unit: plants\ndrawing: leaf\n",
+  texts: ["plants/am/text.1.md", "plants/om/text.1.odt"],
+  drawings: ["plants/am/leaf.1.svg"],
+}
+
+// Both editions are complete, unless `more` asks for more. It has the last lines of book.txt.
+fn tigrinya_book(more: Str = "") -> Sample {
+  Sample {
+    outline: "edition: am Amharic\nedition: ti Tigrinya\nunit: plants\n{more}",
+    texts: ["plants/am/text.1.md", "plants/ti/text.1.md"],
+  }
+}
+
+// Runs a test's commands on a machine that has the sample in the folder `book`.
+fn with_book(sample: Sample, scene: fn()) {
   scenarios.run(main, autostart: false, () => {
-    write_file("book/book.txt", "edition: am Amharic\nedition: ti Tigrinya\nunit: plants\n{more}")
-    add_revision("plants/am/text.1.md", "original")
-    add_revision("plants/am/answers.1.md", "am/text.1")
-    add_revision("plants/ti/text.1.md", "am/text.1")
-    add_revision("plants/ti/answers.1.md", "am/answers.1")
+    write_file("book/book.txt", sample.outline)
+    for path in sample.texts {
+      folder = path.cut_last('/').0
+      is_original = folder.ends_with("/am")
+      add_revision(path, if is_original { "original" } else { "am/text.1" })
+      add_revision("{folder}/answers.1.md", if is_original { "am/text.1" } else { "am/answers.1" })
+    }
+
+    for path in sample.drawings { add_revision(path, "original", "words: no") }
     scene()
   })
 }
 
 test "the preview shows where each file of a complete edition comes from" with scenarios {
-  with_book(() => {
+  with_book(oromo_book, () => {
     expect run_command("book") == CommandResult {
       stdout: """
         Amharic (am): complete
@@ -66,7 +75,7 @@ test "the preview shows where each file of a complete edition comes from" with s
 }
 
 test "the preview shows blockers, what was passed over and what was ignored" with scenarios {
-  with_book(() => {
+  with_book(oromo_book, () => {
     add_revision("plants/am/leaf.2.svg", "original")
     add_revision("plants/am/text.2.md", "original", "change: minor", approved: "no")
     write_file("book/plants/om/\u{1b}[2J", "")
@@ -95,7 +104,7 @@ test "the preview shows blockers, what was passed over and what was ignored" wit
 }
 
 test "what was passed over in a later unit is shown under that unit" with scenarios {
-  with_book(() => {
+  with_book(oromo_book, () => {
     write_file(
       "book/book.txt",
       "edition: am\nfolder: om\nunit: plants\ndrawing: leaf\nunit: water\n",
@@ -126,7 +135,7 @@ test "what was passed over in a later unit is shown under that unit" with scenar
 // Saves an approved substantive revision of the original text at `path`, and expects that to block
 // both editions for this one reason.
 fn expect_stray(path: Str, reason: Str) {
-  with_book(() => {
+  with_book(oromo_book, () => {
     write_file("book/{path}.md", "")
     write_file("book/{path}.note", "source: original\napproved: yes\n")
     outcome = run_command("book --out press")
@@ -157,7 +166,7 @@ test "a revision in a misspelled folder gets the book refused" with scenarios {
     ("plants/am /text.2", "plants/am "),
   )
 
-  with_tigrinya("", () => {
+  with_book(tigrinya_book(), () => {
     add_revision("{path}.md", "original")
     expect_refused([unlisted(folder)])
   })
@@ -169,7 +178,7 @@ test "a folder is accepted just where book.txt lists it, whatever it holds" with
   // One of these begins with a Cyrillic letter.
   name = each("water", "drafts", "am", "en", "Water", "Am", "amh", "am ", "\u{430}m", "am.old")
   holding: Str? = each(none, some("text.1.md"), some("am/text.2.note"))
-  with_tigrinya("unit: water\nfolder: en\nskip: drafts\n", () => {
+  with_book(tigrinya_book("unit: water\nfolder: en\nskip: drafts\n"), () => {
     main_host().run_function(() => io.make_folders(system.any_path("book/{place}{name}")))
     if holding is some(file) { write_file("book/{place}{name}/{file}", "source: original") }
     if listed.has(name) {
@@ -183,7 +192,7 @@ test "a folder is accepted just where book.txt lists it, whatever it holds" with
 }
 
 test "every unlisted folder, and every note beside book.txt, is named at once" with scenarios {
-  with_tigrinya("unit: water\n", () => {
+  with_book(tigrinya_book("unit: water\n"), () => {
     for path in ["plants/amh/a", "plants/om/a", "water/\u{1b}[2J/a", "TEXT.2.NOTE.bak", "z.note"] {
       write_file("book/{path}", "")
     }
@@ -205,7 +214,7 @@ test "every unlisted folder, and every note beside book.txt, is named at once" w
 }
 
 test "hidden names, links and what's deeper or skipped don't get the book refused" with scenarios {
-  with_tigrinya("skip: drafts\n", () => {
+  with_book(tigrinya_book("skip: drafts\n"), () => {
     for path in [".git/a", "._text.1.note", "plants/.old/a", "plants/am/old/a", "drafts/a.note"] {
       write_file("book/{path}", "")
     }
@@ -227,7 +236,7 @@ test "hidden names, links and what's deeper or skipped don't get the book refuse
 }
 
 test "a listed source may begin at any revision, and a skipped folder isn't read" with scenarios {
-  with_tigrinya("folder: en\nskip: drafts\n", () => {
+  with_book(tigrinya_book("folder: en\nskip: drafts\n"), () => {
     add_revision("plants/en/text.3.md", "original")
     add_revision("plants/am/text.2.md", "en/text.3")
     add_revision("plants/am/answers.1.md", "am/text.2")
@@ -270,7 +279,7 @@ test "a revision that's saved a folder too deep blocks its unit" with scenarios 
 
 test "a translation with no note doesn't block others whose source joined the book late"
     with scenarios {
-  with_book(() => {
+  with_book(oromo_book, () => {
     add_revision("plants/en/text.7.md", "original")
     add_revision("plants/am/text.1.md", "en/text.7")
     write_file("book/plants/ti/text.1.md", "")
@@ -280,7 +289,7 @@ test "a translation with no note doesn't block others whose source joined the bo
 }
 
 test "a revision in a listed folder that no edition uses is named in the preview" with scenarios {
-  with_book(() => {
+  with_book(oromo_book, () => {
     add_revision("plants/en/text.1.md", "am/text.1")
     add_revision("plants/en/text.2.md", "am/text.1")
     outcome = run_command("book")
@@ -298,7 +307,7 @@ test "wherever a revision is saved, the book is refused or the preview shows a c
   (part, words) = each(("text", "yes"), ("leaf", "no"))
   (first, last) = each((1, 1), (1, 2), (2, 2))
   ending = each("md", "note")
-  with_book(() => {
+  with_book(oromo_book, () => {
     earlier = run_command("book").stdout
     for number in first..=last {
       write_file(
@@ -318,7 +327,7 @@ test "wherever a revision is saved, the book is refused or the preview shows a c
 }
 
 test "a bare drawing isn't shared while another folder has it with labels" with scenarios {
-  with_tigrinya("folder: art\ndrawing: leaf\n", () => {
+  with_book(tigrinya_book("folder: art\ndrawing: leaf\n"), () => {
     add_revision("plants/art/leaf.1.svg", "original", "words: no")
     add_revision("plants/am/leaf.1.svg", "art/leaf.1")
     expect run_command("book --out press") == CommandResult {
@@ -345,7 +354,7 @@ test "a bare drawing isn't shared while another folder has it with labels" with 
 }
 
 test "a bare drawing doesn't stand in for labeled ones that have gone stale" with scenarios {
-  with_tigrinya("folder: art\ndrawing: leaf\n", () => {
+  with_book(tigrinya_book("folder: art\ndrawing: leaf\n"), () => {
     add_revision("plants/art/leaf.1.svg", "original", "words: no")
     add_revision("plants/am/leaf.1.svg", "art/leaf.1")
     add_revision("plants/ti/leaf.1.svg", "am/leaf.1")
@@ -371,7 +380,7 @@ test "a bare drawing doesn't stand in for labeled ones that have gone stale" wit
 
 test "a drawing is shared once its labels are gone, and an edition's own may be bare"
     with scenarios {
-  with_tigrinya("drawing: leaf\nfolder: art\ndrawing: root\n", () => {
+  with_book(tigrinya_book("drawing: leaf\nfolder: art\ndrawing: root\n"), () => {
     add_revision("plants/art/leaf.1.svg", "original", "words: no")
     add_revision("plants/am/leaf.1.svg", "art/leaf.1")
     add_revision("plants/am/leaf.2.svg", "art/leaf.1", "words: no")
@@ -401,7 +410,7 @@ test "a drawing is shared once its labels are gone, and an edition's own may be 
 
 test "a translation that's wrongly called an original blocks its unit in every edition"
     with scenarios {
-  with_tigrinya("drawing: leaf\n", () => {
+  with_book(tigrinya_book("drawing: leaf\n"), () => {
     add_revision("plants/am/text.2.md", "original")
     add_revision("plants/am/answers.1.md", "am/text.2")
     add_revision("plants/ti/text.1.md", "original")
@@ -430,7 +439,7 @@ test "a translation that's wrongly called an original blocks its unit in every e
 
 test "a false original keeps its rival while the true one's next revision has no note"
     with scenarios {
-  with_tigrinya("", () => {
+  with_book(tigrinya_book(), () => {
     write_file("book/plants/am/text.2.md", "am/text.2.md")
     add_revision("plants/ti/text.1.md", "original")
     add_revision("plants/ti/answers.1.md", "ti/text.1")
@@ -455,7 +464,7 @@ test "a false original keeps its rival while the true one's next revision has no
 }
 
 test "a backup beside the true original doesn't let a false one through" with scenarios {
-  with_tigrinya("", () => {
+  with_book(tigrinya_book(), () => {
     add_revision("plants/am/text.2.md", "original")
     add_revision("plants/am/answers.1.md", "am/text.2")
     add_revision("plants/ti/text.1.md", "original")
@@ -483,7 +492,7 @@ test "a backup beside the true original doesn't let a false one through" with sc
 }
 
 test "a drawing is still an original if its note has a mistake elsewhere" with scenarios {
-  with_tigrinya("drawing: leaf\n", () => {
+  with_book(tigrinya_book("drawing: leaf\n"), () => {
     write_file("book/plants/am/leaf.1.svg", "am/leaf.1.svg")
     write_file("book/plants/am/leaf.1.note", "approved: yse\nsource: original\n")
     add_revision("plants/ti/leaf.1.svg", "original")
@@ -507,7 +516,7 @@ test "a drawing is still an original if its note has a mistake elsewhere" with s
 }
 
 test "an empty file blocks its edition" with scenarios {
-  with_tigrinya("", () => {
+  with_book(tigrinya_book(), () => {
     write_file("book/plants/ti/text.1.md", "")
     expect run_command("book --out press") == CommandResult {
       exit_code: 1,
@@ -545,7 +554,7 @@ test "emptying any revision's file does what deleting it does, but for the words
   )
 
   change = each("minor", "substantive")
-  with_book(() => {
+  with_book(oromo_book, () => {
     add_revision("plants/am/leaf.2.svg", "original", "words: no\nchange: {change}")
     add_revision("plants/om/text.2.md", "am/text.1", "change: {change}")
     add_revision("plants/om/answers.2.md", "am/answers.1", "change: {change}")
@@ -559,7 +568,7 @@ test "emptying any revision's file does what deleting it does, but for the words
 }
 
 test "an empty file with no note still counts as a substantive revision" with scenarios {
-  with_tigrinya("", () => {
+  with_book(tigrinya_book(), () => {
     write_file("book/plants/am/text.2.md", "")
     outcome = run_command("book --out press")
     expect outcome.exit_code == 1 and files_in("press").is_empty()
@@ -568,7 +577,7 @@ test "an empty file with no note still counts as a substantive revision" with sc
 }
 
 test "a misspelled option exits with 2, and stages nothing" with scenarios {
-  with_book(() => {
+  with_book(oromo_book, () => {
     outcome = run_command("book --otu press")
     expect outcome.exit_code == 2 and outcome.stdout == "" and outcome.stderr.contains("--otu")
     expect files_in("press").is_empty()
@@ -576,7 +585,7 @@ test "a misspelled option exits with 2, and stages nothing" with scenarios {
 }
 
 test "a book that's missing or has a wrong book.txt exits with 2" with scenarios {
-  with_book(() => {
+  with_book(oromo_book, () => {
     expect run_command("nothing")
       == CommandResult { exit_code: 2, stderr: "editions: nothing: no such file or folder\n" }
 
@@ -628,7 +637,7 @@ fn staged_amharic(leaf_chain: Str = "am/leaf.1.svg") -> List<Text> {
 
 test "the complete editions are copied after the preview, and the book is left alone"
     with scenarios {
-  with_book(() => {
+  with_book(oromo_book, () => {
     book_before = files_in("book")
     expect run_command("book --out press")
       == CommandResult { stdout: run_command("book").stdout + "Staged: am, om\n" }
@@ -649,7 +658,7 @@ test "the complete editions are copied after the preview, and the book is left a
 }
 
 test "nothing of a blocked edition is copied" with scenarios {
-  with_book(() => {
+  with_book(oromo_book, () => {
     add_revision("plants/om/answers.1.md", "am/answers.1", approved: "no")
     expect run_command("book --out press").exit_code == 1
     expect files_in("press") == staged_amharic()
@@ -662,7 +671,7 @@ test "nothing of a blocked edition is copied" with scenarios {
 }
 
 test "a note's backup isn't staged in place of a text that has no file" with scenarios {
-  with_book(() => {
+  with_book(oromo_book, () => {
     for name in ["text.2.note", "text.2.note.bak"] {
       write_file("book/plants/om/{name}", "source: am/text.1\napproved: yes\nchange: minor")
     }
@@ -673,7 +682,7 @@ test "a note's backup isn't staged in place of a text that has no file" with sce
 }
 
 test "any ending that begins with note makes a note, but only in a revision's name" with scenarios {
-  with_tigrinya("edition: om Afaan Oromo\n", () => {
+  with_book(tigrinya_book("edition: om Afaan Oromo\n"), () => {
     for name in ["om/text.1.note", "om/text.1.note-old", "ti/text.1.Notes"] {
       write_file("book/plants/{name}", "source: am/text.1\napproved: yes\n")
     }
@@ -712,7 +721,7 @@ test "any ending that begins with note makes a note, but only in a revision's na
 }
 
 test "half a download blocks its edition, and those that are translated from it" with scenarios {
-  with_tigrinya("edition: om Afaan Oromo\n", () => {
+  with_book(tigrinya_book("edition: om Afaan Oromo\n"), () => {
     add_revision("plants/om/text.1.md", "am/text.1")
     add_revision("plants/om/answers.1.md", "am/answers.1")
     add_revision("plants/ti/text.1.md", "om/text.1")
@@ -748,7 +757,7 @@ test "answers and drawings aren't taken from a partial or backup file either" wi
     ("om/answers.2", "am/answers.1", "om/answers.2.md.bak"),
   )
 
-  with_book(() => {
+  with_book(oromo_book, () => {
     write_file("book/plants/{file}", file)
     write_file("book/plants/{name}.note", "source: {source}\napproved: yes\n")
     outcome = run_command("book --out press")
@@ -760,7 +769,7 @@ test "answers and drawings aren't taken from a partial or backup file either" wi
 }
 
 test "staging refuses a folder that's in use, or inside the book" with scenarios {
-  with_book(() => {
+  with_book(oromo_book, () => {
     write_file("press/cover.txt", "mine")
     outcome = run_command("book --out press")
     expect outcome.exit_code == 2
@@ -779,7 +788,7 @@ fn out_exists(out: Str) -> Text {
 
 test "an empty folder is refused just when a full one is, and a new one in it is staged"
     with scenarios {
-  with_book(() => {
+  with_book(oromo_book, () => {
     main_host().run_function(() => io.make_folders("press"))
     expect run_command("book --out press") == CommandResult {
       exit_code: 2,
@@ -799,7 +808,7 @@ test "an empty folder is refused just when a full one is, and a new one in it is
 }
 
 test "a file that can't be read is named, and nothing is staged" with scenarios {
-  with_book(() => {
+  with_book(oromo_book, () => {
     main_host().run_function(() => file_details.chmod("book/plants/om/text.1.odt", 0))
     outcome = run_command("book --out press")
     expect outcome.exit_code == 2
@@ -809,7 +818,7 @@ test "a file that can't be read is named, and nothing is staged" with scenarios 
 }
 
 test "a source that can't be read for the record is named too" with scenarios {
-  with_book(() => {
+  with_book(oromo_book, () => {
     add_revision("plants/en/text.1.md", "original")
     add_revision("plants/am/text.1.md", "en/text.1")
     main_host().run_function(() => file_details.chmod("book/plants/en/text.1.md", 0))
@@ -822,10 +831,10 @@ test "a source that can't be read for the record is named too" with scenarios {
 }
 
 test "whatever fails, the editions are staged whole or not at all" with scenarios {
-  with_book(() => scenarios.check_all_or_nothing("book --out press"))
+  with_book(oromo_book, () => scenarios.check_all_or_nothing("book --out press"))
 }
 
-// More than a run makes to stage the book of `with_book`.
+// More than a run makes to stage `oromo_book`.
 const file_operations = 300
 
 test "whenever a file is emptied, it's staged as if before or after the run, or the run fails"
@@ -833,7 +842,7 @@ test "whenever a file is emptied, it's staged as if before or after the run, or 
   // These are an edition's own file, a drawing that's copied twice, and a source that isn't copied.
   path = "book/plants/{each("om/text.1.odt", "am/leaf.1.svg", "en/text.1.md")}"
   operation = each(1..=file_operations)
-  with_book(() => {
+  with_book(oromo_book, () => {
     add_revision("plants/en/text.1.md", "original")
     add_revision("plants/am/text.1.md", "en/text.1")
     if_later = (run_command("book --out whole"), files_in("whole"))
@@ -869,7 +878,7 @@ fn occupy_press(occupant: Occupant) {
 test "whatever is at --out is left as it is, even if it's put there during the run" with scenarios {
   occupant = each(Occupant.all)
   operation = each(1..=file_operations)
-  with_book(() => {
+  with_book(oromo_book, () => {
     main_host().run_function(() => io.make_folders("elsewhere"))
     (outcome, made) = sim.pause_at_file_operation(
       operation,
@@ -894,24 +903,28 @@ test "whatever is at --out is left as it is, even if it's put there during the r
 
 test "two runs at once act as if one ran after the other" with scenarios {
   second = each("book --out press", "book")
-  with_book(() => scenarios.check_concurrent("book --out press", second, busy: ["busy"]))
+  with_book(oromo_book, () => scenarios.check_concurrent("book --out press", second, busy: [
+    "busy",
+  ]))
 }
 
 const three_editions =
   "edition: am Amharic\nedition: om Afaan Oromo\nedition: ti Tigrinya\nfolder: art\n"
 
-// Runs a test's commands on a book of two units, whose first two editions have just been staged.
-fn with_press(scene: fn()) {
-  scenarios.run(main, autostart: false, () => {
-    write_file("book/book.txt", "{three_editions}unit: plants\nunit: water\ndrawing: drop\n")
-    for unit in ["plants", "water"] {
-      add_revision("{unit}/am/text.1.md", "original")
-      add_revision("{unit}/am/answers.1.md", "am/text.1")
-      add_revision("{unit}/om/text.1.md", "am/text.1")
-      add_revision("{unit}/om/answers.1.md", "am/answers.1")
-    }
+// Tigrinya has nothing yet, and the other two editions are complete.
+const two_unit_book = Sample {
+  outline: "{three_editions}unit: plants\nunit: water\ndrawing: drop\n",
+  texts: ["plants/am/text.1.md", "plants/om/text.1.md", "water/am/text.1.md", "water/om/text.1.md"],
+  drawings: ["water/art/drop.1.md"],
+}
 
-    add_revision("water/art/drop.1.md", "original", "words: no")
+// Stages the two complete editions of `two_unit_book` in the folder `press`.
+fn stage() {
+  expect run_command("book --out press").stdout.ends_with("Staged: am, om\n")
+}
+
+test "a book of two units is previewed as it's staged" with scenarios {
+  with_book(two_unit_book, () => {
     expect run_command("book --out press") == CommandResult {
       exit_code: 1,
       stdout: """
@@ -942,13 +955,13 @@ fn with_press(scene: fn()) {
 
         """,
     }
-
-    scene()
   })
 }
 
 test "a staged folder is checked again as the book and the folder change" with scenarios {
-  with_press(() => {
+  with_book(two_unit_book, () => {
+    stage()
+
     // Minor revisions leave it fit.
     write_file("book/plants/am/text.1.md", "")
     add_revision("plants/am/text.2.md", "original", "change: minor")
@@ -1111,7 +1124,8 @@ fn expect_amharic_unfit(findings: Str) {
 }
 
 test "a link is never followed, even to the very files that were staged" with scenarios {
-  with_press(() => {
+  with_book(two_unit_book, () => {
+    stage()
     main_host().run_function(() => {
       io.rename("press/am/01-plants", "press/am/.plants")
       file_details.make_symlink(".plants", "press/am/01-plants")
@@ -1133,7 +1147,8 @@ test "a link is never followed, even to the very files that were staged" with sc
 }
 
 test "a folder in a file's place is an alteration, and what it holds is extra" with scenarios {
-  with_press(() => {
+  with_book(two_unit_book, () => {
+    stage()
     main_host().run_function(() => io.remove("press/am/01-plants/text.md"))
     write_file("press/am/01-plants/text.md/\u{1b}[2J\n", "")
     expect_amharic_unfit("""
@@ -1146,7 +1161,8 @@ test "a folder in a file's place is an alteration, and what it holds is extra" w
 }
 
 test "an edit is found even if its note is lost, and a new extension isn't one" with scenarios {
-  with_press(() => {
+  with_book(two_unit_book, () => {
+    stage()
     main_host().run_function(() => {
       io.rename("book/water/am/text.1.md", "book/water/am/text.1.odt")
       io.remove("book/plants/om/text.1.note")
@@ -1170,7 +1186,8 @@ test "an edit is found even if its note is lost, and a new extension isn't one" 
 }
 
 test "a draft is no rival in a check until it has a note that calls it an original" with scenarios {
-  with_press(() => {
+  with_book(two_unit_book, () => {
+    stage()
     write_file("book/plants/ti/text.1.md", "a draft")
     expect run_command("book --check press").exit_code == 0
 
@@ -1198,14 +1215,15 @@ test "a draft is no rival in a check until it has a note that calls it an origin
 
 test "a file that a check can't read is named, and there's no report" with scenarios {
   path = each("book/water/art/drop.1.md", "press/om/record.txt", "press/om/02-water/text.md")
-  with_press(() => {
+  with_book(two_unit_book, () => {
+    stage()
     main_host().run_function(() => file_details.chmod(system.any_path(path), 0))
     expect_no_report("book --check press", "{path}: access is denied")
   })
 }
 
 test "a check that's run during staging finds all of the editions or none" with scenarios {
-  with_book(() => scenarios.check_concurrent("book --out press", "book --check press"))
+  with_book(oromo_book, () => scenarios.check_concurrent("book --out press", "book --check press"))
 }
 
 // Expects the check to end with just this message, and to change nothing.
@@ -1216,7 +1234,8 @@ fn expect_no_report(arguments: Str, message: Str) {
 }
 
 test "a check can't be combined with staging" with scenarios {
-  with_press(() => {
+  with_book(two_unit_book, () => {
+    stage()
     outcome = run_command("book --check press {each("--out", "-o")} again")
     expect outcome.exit_code == 2 and outcome.stdout == "" and files_in("again").is_empty()
     expect outcome.stderr.contains("--out and --check can't be given together")
@@ -1224,7 +1243,8 @@ test "a check can't be combined with staging" with scenarios {
 }
 
 test "there's no report on a refused book, or on a folder that can't be judged" with scenarios {
-  with_press(() => {
+  with_book(two_unit_book, () => {
+    stage()
     expect_no_report("book --check nothing", "nothing: no such file or folder")
     expect_no_report("book --check press/am/01-plants", "press/am/01-plants holds no edition")
 
@@ -1243,7 +1263,8 @@ test "there's no report on a refused book, or on a folder that can't be judged" 
 }
 
 test "there's no report if a link stands in for an edition's folder" with scenarios {
-  with_press(() => {
+  with_book(two_unit_book, () => {
+    stage()
     main_host().run_function(() => {
       io.rename("press/om", "press/.om")
       file_details.make_symlink(".om", "press/om")
@@ -1253,25 +1274,18 @@ test "there's no report if a link stands in for an edition's folder" with scenar
   })
 }
 
-// Gives the unit an approved text and answers in each language, which all come from the Amharic.
-fn add_finished(unit: Str, languages: [Str]) {
-  add_revision("{unit}/am/text.1.md", "original")
-  add_revision("{unit}/am/answers.1.md", "am/text.1")
-  for language in languages {
-    add_revision("{unit}/{language}/text.1.md", "am/text.1")
-    add_revision("{unit}/{language}/answers.1.md", "am/answers.1")
-  }
-}
+fn texts_in(unit: Str) -> List<Text> { ["am", "om", "ti"].map(code => "{unit}/{code}/text.1.md") }
 
 test "a kept revision is staged for its edition alone, and only settles a check's replacements"
     with scenarios {
-  scenarios.run(main, autostart: false, () => {
-    write_file("book/book.txt", "{three_editions}unit: water\nkeep: om/text.1\nunit: soil\n")
-    for unit in ["water", "soil"] {
-      add_finished(unit, ["om", "ti"])
-      add_revision("{unit}/om/text.2.md", "am/text.1", "change: minor")
-    }
+  sample = Sample {
+    outline: "{three_editions}unit: water\nkeep: om/text.1\nunit: soil\n",
+    texts: texts_in("water") + texts_in("soil"),
+  }
 
+  with_book(sample, () => {
+    add_revision("water/om/text.2.md", "am/text.1", "change: minor")
+    add_revision("soil/om/text.2.md", "am/text.1", "change: minor")
     add_revision("water/ti/text.2.md", "om/text.2", "change: minor")
     expect run_command("book --out press") == CommandResult {
       stdout: """
@@ -1334,15 +1348,14 @@ test "a kept revision is staged for its edition alone, and only settles a check'
 test "the preview marks what's kept, even if it's the newest, but not where it's shared"
     with scenarios {
   kept = each(1, 2)
-  scenarios.run(main, autostart: false, () => {
-    write_file(
-      "book/book.txt",
-      "unit: water\nkeep: am/drop.{kept}\nkeep: om/answers.1\ndrawing: drop\nkeep: am/text.1\n"
-        + "edition: am Amharic\nedition: om Afaan Oromo\n",
-    )
+  sample = Sample {
+    outline: "unit: water\nkeep: am/drop.{kept}\nkeep: om/answers.1\ndrawing: drop\n"
+      + "keep: am/text.1\nedition: am Amharic\nedition: om Afaan Oromo\n",
+    texts: ["water/am/text.1.md", "water/om/text.1.md"],
+    drawings: ["water/am/drop.1.md"],
+  }
 
-    add_finished("water", ["om"])
-    add_revision("water/am/drop.1.md", "original", "words: no")
+  with_book(sample, () => {
     add_revision("water/am/drop.2.md", "original", "words: no\nchange: minor")
     add_revision("water/om/answers.2.md", "am/answers.1", "change: minor")
     add_revision("water/om/answers.3.md", "am/answers.1", "change: minor", approved: "no")
@@ -1366,13 +1379,13 @@ test "the preview marks what's kept, even if it's the newest, but not where it's
 }
 
 test "an edition is blocked if a kept revision or its file isn't there" with scenarios {
-  scenarios.run(main, autostart: false, () => {
-    write_file(
-      "book/book.txt",
-      "{three_editions}unit: water\ndrawing: drop\nkeep: om/text.7\nkeep: ti/drop.1\n",
-    )
-    add_finished("water", ["om", "ti"])
-    add_revision("water/am/drop.1.md", "original", "words: no")
+  sample = Sample {
+    outline: "{three_editions}unit: water\ndrawing: drop\nkeep: om/text.7\nkeep: ti/drop.1\n",
+    texts: texts_in("water"),
+    drawings: ["water/am/drop.1.md"],
+  }
+
+  with_book(sample, () => {
     write_file("book/water/ti/drop.1.note", "source: am/drop.1\napproved: yes\nwords: no\n")
     add_revision("water/ti/drop.2.md", "am/drop.1", "words: no\nchange: minor")
     expect run_command("book --out press") == CommandResult {
@@ -1411,7 +1424,7 @@ test "a wrong keep line gets the book refused, with its line's number" with scen
     ),
   )
 
-  with_tigrinya(lines, () => expect_refused(["book.txt: {reason}"]))
+  with_book(tigrinya_book(lines), () => expect_refused(["book.txt: {reason}"]))
 }
 
 type UnitName = water | plants | soil
@@ -1464,16 +1477,19 @@ fn write_unit(unit: UnitName, world: model.World) {
 }
 
 // `worlds` has one for each of the first few units.
-fn write_book(worlds: [model.World]) {
+fn write_units(worlds: [model.World]) {
+  for at, world in worlds { write_unit(UnitName.all[at], world) }
+}
+
+fn outline_of(worlds: [model.World]) -> Text {
   var lines: List<Text> = ["edition: ti", "edition: am", "edition: om"]
   for at, world in worlds {
     lines.push("unit: {UnitName.all[at].name}")
     for name in world.kept { lines.push("keep: {name.path()}") }
     for part in world.drawings { lines.push("drawing: {part.name}") }
-    write_unit(UnitName.all[at], world)
   }
 
-  write_file("book/book.txt", lines.join("\n"))
+  lines.join("\n")
 }
 
 // The lines of a record that follow a file's path.
@@ -1578,8 +1594,8 @@ fn marked_as_kept(preview: Str, code: Str) -> List<Text> {
 // Checks every staged file's place and contents, the records, what's marked as kept, which units
 // are said to block each edition, and that the folder is then fit to print.
 fn expect_staged_as_modeled(worlds: [model.World]) {
-  scenarios.run(main, autostart: false, () => {
-    write_book(worlds)
+  with_book(Sample { outline: outline_of(worlds) }, () => {
+    write_units(worlds)
     outcome = run_command("book --out press")
     var expected = List<Text>(), exit_code = 0
     for language in model.Language.all {
@@ -1705,11 +1721,12 @@ fn expect_events_checked_as_modeled(events: [(UnitName, Event)]) {
     }
   }
 
-  scenarios.run(main, autostart: false, () => {
-    write_book(earlier)
+  with_book(Sample { outline: outline_of(earlier) }, () => {
+    write_units(earlier)
     expect run_command("book --out press").exit_code == 0
     main_host().run_function(() => io.remove_tree("book"))
-    write_book(today)
+    write_file("book/book.txt", outline_of(today))
+    write_units(today)
     for (unit, name) in edited {
       world = today[Int(unit)]
       if world.has_bytes(name) and world.rows.first_where(row => row.name == name) is some(row) {
