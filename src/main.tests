@@ -1665,14 +1665,7 @@ test "one revision anywhere in a book of several units is staged as the model sa
   if world.parts().has(part) {
     language = each(model.Language.all)
     is_minor = each(false, true)
-    world.apply(model.Step {
-      language,
-      part,
-      from: :am,
-      is_minor,
-      is_wordless: false,
-      mishap: none,
-    })
+    world.apply(model.Step { ..model.plain_step(language, part, :am), is_minor })
   }
 
   expect_staged_as_modeled(worlds)
@@ -1700,14 +1693,7 @@ type FewEvents = List<(UnitName, Event)> where it.size <= 6
 fn expect_events_checked_as_modeled(events: [(UnitName, Event)]) {
   var earlier = finished_units()
   for edit world in earlier {
-    world.apply(model.Step {
-      language: :am,
-      part: :text,
-      from: :am,
-      is_minor: true,
-      is_wordless: false,
-      mishap: none,
-    })
+    world.apply(model.Step { ..model.plain_step(:am, :text, :am), is_minor: true })
   }
 
   var today = copy earlier, edited = List<(UnitName, model.Name)>()
@@ -1752,7 +1738,7 @@ test "one slip or edit in any of a unit's revisions is reported as the model say
 test "a revision that's kept after staging is reported as the model says" with scenarios {
   (language, part) =
     (each(model.Language.all), each(model.Part.text, model.Part.answers, model.Part.leaf))
-  step = model.Step { language, part, from: :am, is_minor: true, is_wordless: true, mishap: none }
+  step = model.Step { ..model.plain_step(language, part, :am), is_minor: true, is_wordless: true }
   keep = model.Keep { language, part, age: each(-1..=1) }
   expect_events_checked_as_modeled([(:water, :save(step)), (:water, :keep(keep))])
 }

@@ -75,7 +75,8 @@ pub fn World.with_minor_revisions(drawings: [Part]) -> World {
   world
 }
 
-fn plain_step(language: Language, part: Part, from: Language) -> Step {
+// An approved, substantive revision with words.
+pub fn plain_step(language: Language, part: Part, from: Language) -> Step {
   Step { language, part, from, is_minor: false, is_wordless: false, mishap: none }
 }
 
