@@ -73,7 +73,8 @@ fn chosen_in(world: model.World, language: model.Language) -> List<Text>? {
   chapter.picks().map(pick => pick.id.label())
 }
 
-// Compares each edition with the model's, and then with what the ticket says must hold.
+// Compares each edition with the model's. It also has to have all that's kept for it, and be the
+// same without the other editions' keep lines.
 fn expect_kept_as_modeled(world: model.World) {
   material = material_of(world)
   for language in model.Language.all {

@@ -1,5 +1,5 @@
-// These tests run the real main on a simulated machine.
-import sim
+// What the tests in end_to_end/ share. That folder has a file for each subject, and each test there
+// calls `with_book` to run the real main on a simulated machine.
 import server/scenarios { CommandResult, main_host, run_command, write_file }
 import ./helpers { digest_of, with_checksum }
 
@@ -32,6 +32,16 @@ pub fn tigrinya_book(more: Str = "") -> Sample {
     outline: "edition: am Amharic\nedition: ti Tigrinya\nunit: plants\n{more}",
     texts: ["plants/am/text.1.md", "plants/ti/text.1.md"],
   }
+}
+
+pub const three_editions =
+  "edition: am Amharic\nedition: om Afaan Oromo\nedition: ti Tigrinya\nfolder: art\n"
+
+// Tigrinya has nothing yet, and the other two editions are complete.
+pub const two_unit_book = Sample {
+  outline: "{three_editions}unit: plants\nunit: water\ndrawing: drop\n",
+  texts: ["plants/am/text.1.md", "plants/om/text.1.md", "water/am/text.1.md", "water/om/text.1.md"],
+  drawings: ["water/art/drop.1.md"],
 }
 
 // Runs a test's commands on a machine that has the sample in the folder `book`.
@@ -89,6 +99,7 @@ pub fn record_of(code: Str, lines: [Str]) -> Text {
   "{code}/record.txt = {with_checksum(body)}"
 }
 
+// What `files_in` shows of an Amharic edition that has the unit on plants, with its leaf.
 pub fn staged_amharic(leaf_chain: Str = "am/leaf.1.svg") -> List<Text> {
   [
     "am/01-plants/answers.md = plants/am/answers.1.md",
@@ -100,14 +111,4 @@ pub fn staged_amharic(leaf_chain: Str = "am/leaf.1.svg") -> List<Text> {
       "leaf.svg {leaf_chain}",
     ]),
   ]
-}
-
-pub const three_editions =
-  "edition: am Amharic\nedition: om Afaan Oromo\nedition: ti Tigrinya\nfolder: art\n"
-
-// Tigrinya has nothing yet, and the other two editions are complete.
-pub const two_unit_book = Sample {
-  outline: "{three_editions}unit: plants\nunit: water\ndrawing: drop\n",
-  texts: ["plants/am/text.1.md", "plants/om/text.1.md", "water/am/text.1.md", "water/om/text.1.md"],
-  drawings: ["water/art/drop.1.md"],
 }

@@ -259,7 +259,7 @@ pub fn World.slip(edit self, at: Int, slip: Slip) {
   @rows[at] = row
 }
 
-// What the ticket has a check say of `name`, which was staged from `earlier` along with `text`.
+// What a check should say of `name`, which was staged from `earlier` along with `text`.
 // `edited` has the revisions whose bytes have changed. The preview's blockers are just "blocked".
 pub fn World.findings(self, earlier: World, edited: [Name], text: Name, name: Name) -> List<Text> {
   var lines = earlier.chain(name)
