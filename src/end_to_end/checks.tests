@@ -4,7 +4,7 @@ import io
 import system
 import server/scenarios { CommandResult, main_host, run_command, write_file }
 import ../main {
-  add_revision, files_in, oromo_book, three_editions, two_unit_book, unlisted, with_book,
+  Sample, add_revision, files_in, oromo_book, three_editions, two_unit_book, unlisted, with_book,
 }
 
 // Stages the two complete editions of `two_unit_book` in the folder `press`.
@@ -325,5 +325,40 @@ test "there's no report if a link stands in for an edition's folder" with scenar
     })
 
     expect_no_report("book --check press", "press/om is a link in place of an edition's folder")
+  })
+}
+
+test "a stray and a lost file are both reported, but not if a record is misplaced" with scenarios {
+  sample = Sample {
+    outline: "edition: am Amharic\nedition: om Afaan Oromo\nunit: plants\n",
+    texts: ["plants/am/text.1.md"],
+  }
+
+  with_book(sample, () => {
+    expect run_command("book --out press").stdout.ends_with("Staged: am\n")
+    write_file("book/plants/text.2.note", "source: original\napproved: yes\n")
+    main_host().run_function(() => io.remove("press/am/01-plants/answers.md"))
+    expect run_command("book --check press") == CommandResult {
+      exit_code: 1,
+      stdout: """
+        Amharic (am): not fit to print
+          01-plants
+            stray: text.2.note isn't the note of a revision of anything that book.txt lists
+          01-plants/answers.md
+            missing: it isn't in the folder
+
+        Afaan Oromo (om): not staged
+
+        Fit to print: 0 of 1
+
+        """,
+    }
+
+    main_host().run_function(() => {
+      io.make_folders("press/om")
+      io.copy_file("press/am/record.txt", "press/om/record.txt")
+    })
+
+    expect_no_report("book --check press", "press/om has another edition's record.txt")
   })
 }

@@ -1,6 +1,6 @@
 // What the preview shows of complete editions, blocked ones and what was left out.
 import server/scenarios { CommandResult, run_command, write_file }
-import ../main { add_revision, oromo_book, tigrinya_book, two_unit_book, with_book }
+import ../main { Sample, add_revision, oromo_book, tigrinya_book, two_unit_book, with_book }
 
 test "the preview shows where each file of a complete edition comes from" with scenarios {
   with_book(oromo_book, () => {
@@ -153,5 +153,71 @@ test "a revision in a listed folder that no edition uses is named in the preview
       "\n\nNot used by any edition, so check that they're in the right folder:\n"
         + "  plants: en/text.2\n\nComplete editions: 2 of 2\n"
     )
+  })
+}
+
+test "a book.txt from Windows is read, and a unit may be named in Ethiopic" with scenarios {
+  sample = Sample {
+    outline: "\u{feff}edition: am Amharic\r\nedition: om Afaan Oromo\r\nfolder: so\r\n"
+      + "# the first unit\r\nunit: ውሃ\r\n",
+    texts: ["ውሃ/am/text.1.md", "ውሃ/om/text.1.md"],
+  }
+
+  with_book(sample, () => {
+    add_revision("ውሃ/am/text.2.md", "original", "change: minor")
+    add_revision("ውሃ/om/answers.2.md", "am/answers.1", "change: minor", approved: "no")
+    add_revision("ውሃ/so/text.1.md", "am/text.1")
+    expect run_command("book") == CommandResult {
+      stdout: """
+        Amharic (am): complete
+          01-ውሃ/text.md <- am/text.1
+          01-ውሃ/answers.md <- am/answers.1 <- am/text.1
+            passed over, mismatched: am/text.2 goes back to am/text.2, but am/answers.1 to am/text.1
+
+        Afaan Oromo (om): complete
+          01-ውሃ/text.md <- om/text.1 <- am/text.1
+          01-ውሃ/answers.md <- om/answers.1 <- am/answers.1 <- am/text.1
+            passed over, unapproved: om/answers.2 isn't approved
+
+        Not used by any edition, so check that they're in the right folder:
+          ውሃ: so/text.1
+
+        Complete editions: 2 of 2
+
+        """,
+    }
+  })
+}
+
+test "a circle of sources and a skipped number are each shown under their unit" with scenarios {
+  sample = Sample {
+    ..two_unit_book,
+    outline: "edition: am Amharic\nedition: om Afaan Oromo\nfolder: ti\nunit: plants\nunit: water\n",
+    drawings: [],
+  }
+
+  with_book(sample, () => {
+    add_revision("plants/om/text.1.md", "ti/text.1")
+    add_revision("plants/ti/text.1.md", "om/text.1")
+    add_revision("water/am/answers.3.md", "am/text.1", "change: minor")
+    expect run_command("book") == CommandResult {
+      exit_code: 1,
+      stdout: """
+        Amharic (am): complete
+          01-plants/text.md <- am/text.1
+          01-plants/answers.md <- am/answers.1 <- am/text.1
+          02-water/text.md <- am/text.1
+          02-water/answers.md <- am/answers.3 <- am/text.1
+
+        Afaan Oromo (om): blocked
+          plants
+            circular: om/text.1 is among its own sources
+          water
+            maybe stale: om/answers.1 comes from am/answers.1, which was revised in am/answers.2, which isn't there
+
+        Complete editions: 1 of 2
+
+        """,
+    }
   })
 }

@@ -4,7 +4,7 @@ import io
 import system
 import server/scenarios { CommandResult, main_host, run_command, write_file }
 import ../main {
-  add_revision, expect_refused, files_in, oromo_book, tigrinya_book, unlisted, with_book,
+  Sample, add_revision, expect_refused, files_in, oromo_book, tigrinya_book, unlisted, with_book,
 }
 
 test "a misspelled option exits with 2, and stages nothing" with scenarios {
@@ -154,5 +154,51 @@ test "wherever a revision is saved, the book is refused or the preview shows a c
     } else {
       expect outcome.exit_code == 2 and outcome.stdout == ""
     }
+  })
+}
+
+test "each stray is named in every edition, before that edition's own blockers" with scenarios {
+  sample = Sample {
+    outline: "edition: am Amharic\nedition: om Afaan Oromo\nunit: plants\n",
+    texts: ["plants/am/text.1.md", "plants/om/text.1.md"],
+  }
+
+  with_book(sample, () => {
+    for path in ["am/old/text.2.note", "am/txet.2.NOTE.bak"] {
+      write_file("book/plants/{path}", "source: original\napproved: yes\n")
+    }
+
+    write_file("book/plants/om/text.1.assets/photo.png", "photo")
+    expect run_command("book --out press") == CommandResult {
+      exit_code: 1,
+      stdout: """
+        Amharic (am): blocked
+          plants
+            stray: am/old/text.2.note isn't the note of a revision of anything that book.txt lists
+            stray: am/txet.2.NOTE.bak isn't the note of a revision of anything that book.txt lists
+
+        Afaan Oromo (om): blocked
+          plants
+            stray: am/old/text.2.note isn't the note of a revision of anything that book.txt lists
+            stray: am/txet.2.NOTE.bak isn't the note of a revision of anything that book.txt lists
+            unclear: om/text.1 has something that isn't a plain file (om/text.1.assets)
+
+        Ignored, since they're links or fit nothing in book.txt:
+          plants/am/old
+
+        Complete editions: 0 of 2
+        Nothing was staged.
+
+        """,
+    }
+
+    expect files_in("press").is_empty()
+  })
+}
+
+test "a note's backup beside book.txt is enough to get the book refused" with scenarios {
+  with_book(tigrinya_book(), () => {
+    write_file("book/TEXT.2.NOTE.bak", "source: original\n")
+    expect_refused(["TEXT.2.NOTE.bak is a note beside book.txt"])
   })
 }

@@ -55,6 +55,8 @@ test "staging refuses a folder that's in use, or inside the book" with scenarios
       exit_code: 2,
       stderr: "editions: --out can't be inside the book's folder\n",
     }
+
+    expect files_in("book/press").is_empty()
   })
 }
 

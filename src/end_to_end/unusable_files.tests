@@ -2,7 +2,9 @@
 import io
 import system
 import server/scenarios { CommandResult, main_host, run_command, write_file }
-import ../main { add_revision, files_in, oromo_book, staged_amharic, tigrinya_book, with_book }
+import ../main {
+  Sample, add_revision, files_in, oromo_book, staged_amharic, tigrinya_book, with_book,
+}
 
 test "an empty file blocks its edition" with scenarios {
   with_book(tigrinya_book(), () => {
@@ -160,5 +162,39 @@ test "answers and drawings aren't taken from a partial or backup file either" wi
     expect outcome.stdout.contains(
       "(om): blocked\n  plants\n    unclear: {name} has only a partial or backup file ({file})\n\n"
     )
+  })
+}
+
+test "a name that only resembles a note's or a backup's is staged, or else ignored" with scenarios {
+  with_book(Sample { outline: "edition: am Amharic\nunit: plants\n" }, () => {
+    add_revision("plants/am/text.1.footnote", "original")
+    write_file("book/plants/am/answers.1.bak.md", "answers")
+    write_file("book/plants/am/answers.1.note", "source: am/text.1\napproved: yes\n")
+    write_file("book/plants/am/answers.1.md.part", "")
+    for name in ["meeting.2024.notes", "text.1.note~", "txet.2.note-old"] {
+      write_file("book/plants/am/{name}", "source: original\n")
+    }
+
+    expect run_command("book --out press") == CommandResult {
+      stdout: """
+        Amharic (am): complete
+          01-plants/text.footnote <- am/text.1
+          01-plants/answers.bak.md <- am/answers.1 <- am/text.1
+
+        Ignored, since they're links or fit nothing in book.txt:
+          plants/am/meeting.2024.notes
+          plants/am/text.1.note~
+          plants/am/txet.2.note-old
+
+        Complete editions: 1 of 1
+        Staged: am
+
+        """,
+    }
+
+    [answers, text, record] = files_in("press") else panic("three files are staged")
+    expect answers == "am/01-plants/answers.bak.md = answers"
+    expect text == "am/01-plants/text.footnote = plants/am/text.1.footnote"
+    expect record.starts_with("am/record.txt = edition: am\n")
   })
 }
