@@ -2,8 +2,8 @@
 import io
 import system { FileKind }
 import ./hashing { Digests }
+import ./naming { is_hidden }
 import ./outline { Language }
-import ./reading
 import ./records { Record }
 
 // One edition's folder. `kinds` has every path in it that isn't hidden, and `digests` has the
@@ -41,11 +41,11 @@ fn read_record(press: io.Folder, languages: [Language], code: Str) -> Record {
 // Only paths from the listing are opened, so a record can't send it anywhere else.
 fn read_edition(press: io.Folder, record: Record) -> Staged {
   folder = press.subfolder(record.code)
-  listing = folder.walk(enter: below => not reading.is_hidden(below))
+  listing = folder.walk(enter: below => not is_hidden(below))
   recorded = record.paths()
   var kinds = Map<Text, FileKind>(), digests = Digests()
   for found in listing {
-    if reading.is_hidden(found.name) { continue }
+    if is_hidden(found.name) { continue }
     kinds[found.name] = found.stat.kind
     if found.stat.kind is :file and recorded.has(found.name) {
       digests[found.name] = hashing.digest_of(folder, found.name)
@@ -63,7 +63,7 @@ pub fn inspect(press: io.Folder, languages: [Language]) -> List<Staged> {
       faults.push((press.name_of(entry.name), :link))
     }
 
-    if entry.stat.kind is not :folder or reading.is_hidden(entry.name) { continue }
+    if entry.stat.kind is not :folder or is_hidden(entry.name) { continue }
     record = read_record(press, languages, entry.name) catch Fault(fault) {
       faults.push((press.name_of(entry.name), fault))
       continue

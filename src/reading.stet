@@ -3,6 +3,7 @@ import io
 import ./editions { Book, Material }
 import ./fields
 import ./history { History, Revision }
+import ./naming { is_hidden, is_misplaced_note, role_of }
 import ./notes
 import ./outline { Outline, Unit }
 import ./revisions { Id }
@@ -16,36 +17,6 @@ pub type Misfiled =
   | note(path: Text)    // It's beside book.txt.
 
 pub data Refusal { misfiled: List<Misfiled> }
-
-pub fn is_hidden(path: Str) -> Bool { path.starts_with(".") or path.contains("/.") }
-
-// This counts a note whose ending was altered, as in text.1.note.bak or TEXT.1.NOTE.
-fn is_note(entry: io.Entry) -> Bool {
-  if entry.name.ends_with(notes.suffix) { return true }
-
-  file = (entry.name.cut_last('/').1 else entry.name).lower_ascii()
-  file.ends_with(notes.suffix) or file.contains("{notes.suffix}.")
-}
-
-// In a revision's name, any ending that begins with that word counts too, as in text.1.note-old.
-fn is_revision_note(entry: io.Entry) -> Bool {
-  is_note(entry) or entry.name.lower_ascii().contains(notes.suffix)
-}
-
-// Browsers and editors give these to a file that isn't finished, or is an earlier one's backup.
-const partial_suffixes: List<Text> = [".part", ".crdownload", ".tmp", ".bak"]
-
-fn is_partial(path: Str) -> Bool {
-  name = path.lower_ascii()
-  partial_suffixes.any(suffix => name.ends_with(suffix))
-}
-
-// Returns the revision that this path in the unit's folder belongs to.
-fn revision_at(unit: Unit, path: Str) -> Id? {
-  (id, _) = try revisions.parse_name(path)
-  if id.series.part is :drawing(name) and not unit.drawings.has(name) { return none }
-  id
-}
 
 spec fn is_named_for(path: Str, id: Id) -> Bool {
   revisions.parse_name(path) is some((named, _)) and named == id
@@ -97,12 +68,11 @@ spec fn was_heeded(id: Id, is_original: Bool, entry: io.Entry) -> Bool {
 // Why a revision can't be trusted, such as "has no note".
 type Doubt { problem: Text }
 
-fn is_file(entry: io.Entry) -> Bool { entry.stat.kind is :file and not is_revision_note(entry) }
-
-// An empty file counts as deleted. But with no note, it still shows that there's a revision.
-fn files_among(entries: [io.Entry]) -> List<Text> {
-  entries.filter(entry => is_file(entry) and entry.stat.size > 0).map(entry => entry.name)
+fn files_among(entries: [io.Entry]) -> List<io.Entry> {
+  entries.filter(entry => role_of(entry) is :trusted_file | :partial_file)
 }
+
+fn paths_of(entries: [io.Entry]) -> List<Text> { entries.map(entry => entry.name) }
 
 // Fails with a Doubt if the revision is unclear.
 fn read_clear(folder: io.Folder, id: Id, entries: [io.Entry]) -> Revision {
@@ -115,37 +85,40 @@ fn read_clear(folder: io.Folder, id: Id, entries: [io.Entry]) -> Revision {
     every entry in entries { was_heeded(id, result.counts_as_original(), entry) }
   }
 
-  files = files_among(entries)
-  note_files = entries.filter(is_revision_note).map(entry => entry.name)
-  if entries.first_where(entry => entry.stat.kind is not :file) is some(odd) {
+  if entries.first_where(entry => role_of(entry) is :link_or_folder) is some(odd) {
     fail Doubt { problem: "has something that isn't a plain file ({odd.name})" }
   }
 
+  files = files_among(entries)
   if files.size > 1 {
-    fail Doubt { problem: "has more than one file ({files.join(", ")})" }
+    fail Doubt { problem: "has more than one file ({paths_of(files).join(", ")})" }
   }
 
+  note_files = entries.filter(entry => role_of(entry) is :note | :altered_note)
   if note_files.size > 1 {
-    fail Doubt { problem: "has more than one note ({note_files.join(", ")})" }
+    fail Doubt { problem: "has more than one note ({paths_of(note_files).join(", ")})" }
   }
 
   note_file = note_files.first() else fail Doubt { problem: "has no note" }
-  if not note_file.ends_with(notes.suffix) {
-    fail Doubt { problem: "has a note whose name doesn't end in {notes.suffix} ({note_file})" }
+  if role_of(note_file) is :altered_note {
+    fail Doubt { problem: "has a note whose name doesn't end in {notes.suffix} ({note_file.name})" }
   }
 
-  contents = folder.read(note_file)
+  contents = folder.read(note_file.name)
   note = notes.parse(id, contents) catch mistake {
     fail Doubt { problem: "has a mistake in its note ({mistake.describe()})" }
   }
 
-  path =
-    files.first() else return :noted(note, if entries.any(is_file) { :empty } else { :deleted })
-  if is_partial(path) {
-    fail Doubt { problem: "has only a partial or backup file ({path})" }
+  file = files.first() else {
+    is_emptied = entries.any(entry => role_of(entry) is :empty_file)
+    return :noted(note, if is_emptied { :empty } else { :deleted })
   }
 
-  :noted(note, :present(path))
+  if role_of(file) is :partial_file {
+    fail Doubt { problem: "has only a partial or backup file ({file.name})" }
+  }
+
+  :noted(note, :present(file.name))
 }
 
 // Whether any `.note` file of an unclear revision calls it an original. Answers never are one.
@@ -156,8 +129,8 @@ fn says_original(folder: io.Folder, id: Id, entries: [io.Entry]) -> Bool {
   for at, entry in entries {
     invariant every done in 0..at { was_heeded(id, is_said, entries[done]) }
 
-    if entry.stat.kind is :file and entry.name.ends_with(notes.suffix) {
-      if fields.has_line(folder.read(entry.name), "source", "original") { is_said = true }
+    if role_of(entry) is :note and fields.has_line(folder.read(entry.name), "source", "original") {
+      is_said = true
     }
   }
 
@@ -176,7 +149,7 @@ fn read_revision(folder: io.Folder, id: Id, entries: [io.Entry]) -> Revision {
   }
 
   read_clear(folder, id, entries) catch Doubt(doubt) {
-    :unclear(doubt.problem, files_among(entries), says_original(folder, id, entries))
+    :unclear(doubt.problem, paths_of(files_among(entries)), says_original(folder, id, entries))
   }
 }
 
@@ -187,7 +160,7 @@ fn list_unit(folder: io.Folder) -> List<io.Entry> {
     not is_hidden(entry.name) and match entry.name.count("/") {
       0 => entry.stat.kind is not :folder
       1 => true
-      else => is_note(entry)
+      else => is_misplaced_note(entry.name)
     }
   })
 }
@@ -253,7 +226,7 @@ fn read_material(book: io.Folder, unit: Unit, edit ignored: List<Text>) -> Mater
     invariant every i in 0..at {
       match listed_revision(unit, listing[i].name) {
         some(id) => by_revision.get(id) is some(entries) and entries.has(listing[i])
-        none => not is_note(listing[i]) or not material.strays.is_empty()
+        none => not is_misplaced_note(listing[i].name) or not material.strays.is_empty()
       }
     }
 
@@ -261,9 +234,9 @@ fn read_material(book: io.Folder, unit: Unit, edit ignored: List<Text>) -> Mater
       every found in entries { is_named_for(found.name, id) and listing.has(found) }
     }
 
-    if revision_at(unit, entry.name) is some(id) {
+    if naming.revision_at(unit, entry.name) is some(id) {
       by_revision.get_or_insert(id, []).push(entry)
-    } else if is_note(entry) {
+    } else if is_misplaced_note(entry.name) {
       material.strays.push(entry.name)
     } else {
       ignored.push("{unit.name}/{entry.name}")
@@ -353,7 +326,7 @@ fn check_folders(book: io.Folder, listed: Outline) -> List<Text> {
         misfiled.append(unlisted_in_unit(book, listed, entry.name))
       :folder if not listed.skipped.has(entry.name) => misfiled.push(:folder(entry.name))
       :folder | :link => ignored.push(entry.name)
-      _ if is_note(entry) => misfiled.push(:note(entry.name))
+      _ if is_misplaced_note(entry.name) => misfiled.push(:note(entry.name))
       _ if entry.name == outline.file_name => {}
       else => ignored.push(entry.name)
     }
