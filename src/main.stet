@@ -8,6 +8,7 @@ import ./editions
 import ./fields { Mistake }
 import ./inspecting
 import ./layout
+import ./misfiling
 import ./outline
 import ./preview
 import ./reading
@@ -116,7 +117,7 @@ fn describe_staging_failure(failure: error.Error) -> Text {
   "couldn't stage: {failure.detail()}"
 }
 
-fn describe_misfiled(misfiled: reading.Misfiled) -> Text {
+fn describe_misfiled(misfiled: misfiling.Misfiled) -> Text {
   match misfiled {
     :folder(path) => "{path} is a folder that {outline.file_name} doesn't list"
     :note(path) => "{path} is a note beside {outline.file_name}"
@@ -130,7 +131,7 @@ fn main() -> u8 {
       io.Error(failure) => [failure.unquoted()]
       error.Error(failure) => [describe_staging_failure(failure)]
       Mistake(mistake) => ["{outline.file_name}: {mistake.describe()}"]
-      reading.Refusal(refusal) => refusal.misfiled.map(describe_misfiled)
+      misfiling.Refusal(refusal) => refusal.misfiled.map(describe_misfiled)
       inspecting.Refusal(refusal) => refusal.faults.map(((path, fault)) => "{path} {fault.message}")
       staging.Emptied(emptied) => ["{emptied.path} was emptied before it could be copied"]
       OutIsInBook(_) => ["--out can't be inside the book's folder"]

@@ -3,20 +3,14 @@ import io
 import ./editions { Book, Material }
 import ./fields
 import ./history { History, Revision }
+import ./misfiling
 import ./naming { is_hidden, is_misplaced_note, role_of }
 import ./notes
-import ./outline { Outline, Unit }
+import ./outline { Unit }
 import ./revisions { Id }
 
 // `ignored` has the paths that aren't part of the book, in case one was meant to be.
 pub data Survey { book: Book, ignored: List<Text> }
-
-// What could be or hold a revision under the wrong name, which would make nothing stale.
-pub type Misfiled =
-  | folder(path: Text)  // book.txt doesn't list it.
-  | note(path: Text)    // It's beside book.txt.
-
-pub data Refusal { misfiled: List<Misfiled> }
 
 spec fn is_named_for(path: Str, id: Id) -> Bool {
   revisions.parse_name(path) is some((named, _)) and named == id
@@ -266,76 +260,6 @@ fn read_material(book: io.Folder, unit: Unit, edit ignored: List<Text>) -> Mater
   material
 }
 
-// No name in a listing has a slash, but the prover has to be told.
-spec fn is_visible_folder(entry: io.Entry) -> Bool {
-  entry.stat.kind is :folder and not entry.name.starts_with(".") and not entry.name.has('/')
-}
-
-// The unit's folder was listed, and each folder in it was an edition's or had a `folder:` line.
-spec fn had_only_listed_folders(listed: Outline, unit: Str) -> Bool {
-  any io.Folder.list(_, path) returned entries {
-    path == unit and every entry in entries {
-      if is_visible_folder(entry) {
-        listed.folders.has(entry.name)
-          or any language in listed.languages { language.code == entry.name }
-      }
-    }
-  }
-}
-
-// A folder beside book.txt is such a unit's, or else it's skipped.
-spec fn is_in_place(listed: Outline, entry: io.Entry) -> Bool {
-  if is_visible_folder(entry) {
-    if listed.units.any(unit => unit.name == entry.name) {
-      had_only_listed_folders(listed, entry.name)
-    } else {
-      listed.skipped.has(entry.name)
-    }
-  }
-}
-
-spec fn had_nothing_unlisted(listed: Outline) -> Bool {
-  any io.Folder.list(_, path) returned entries {
-    path == "" and every entry in entries { is_in_place(listed, entry) }
-  }
-}
-
-fn unlisted_in_unit(book: io.Folder, listed: Outline, unit: Str) -> List<Misfiled> {
-  claim if succeeds and result.is_empty() { had_only_listed_folders(listed, unit) }
-
-  book.list(unit)
-    .filter(entry => entry.stat.kind is :folder and not is_hidden(entry.name))
-    .filter(entry => not listed.has_edition(entry.name) and not listed.folders.has(entry.name))
-    .map(entry => Misfiled.folder("{unit}/{entry.name}"))
-}
-
-// Fails with all that's misfiled, or else returns the names beside book.txt that are ignored.
-fn check_folders(book: io.Folder, listed: Outline) -> List<Text> {
-  claim if succeeds { had_nothing_unlisted(listed) }
-
-  var ignored = List<Text>(), misfiled = List<Misfiled>()
-  entries = book.list()
-  for at, entry in entries {
-    invariant if misfiled.is_empty() {
-      every i in 0..at { is_in_place(listed, entries[i]) }
-    }
-
-    if is_hidden(entry.name) { continue }
-    match entry.stat.kind {
-      :folder if listed.has_unit(entry.name) =>
-        misfiled.append(unlisted_in_unit(book, listed, entry.name))
-      :folder if not listed.skipped.has(entry.name) => misfiled.push(:folder(entry.name))
-      :folder | :link => ignored.push(entry.name)
-      _ if is_misplaced_note(entry.name) => misfiled.push(:note(entry.name))
-      _ if entry.name == outline.file_name => {}
-      else => ignored.push(entry.name)
-    }
-  }
-
-  if not misfiled.is_empty() { fail Refusal { misfiled } }
-  ignored
-}
-
 // It has the history that was read for its unit, and the strays that were found there.
 spec fn was_surveyed(material: Material) -> Bool {
   any read_material(_, _, _) returned found { identical(material, found) }
@@ -354,7 +278,7 @@ pub fn survey(folder: io.Folder) -> Survey {
   }
 
   claim if succeeds {
-    any outline.parse(_) returned listed { had_nothing_unlisted(listed) }
+    any outline.parse(_) returned listed { misfiling.had_nothing_unlisted(listed) }
   }
 
   claim if succeeds {
@@ -365,13 +289,13 @@ pub fn survey(folder: io.Folder) -> Survey {
     every material in result.book.materials { was_surveyed(material) }
   }
 
-  contents = outline.parse(folder.read(outline.file_name))
-  var ignored = check_folders(folder, contents), materials = List<Material>()
-  for at, unit in contents.units {
-    invariant materials.size == at and every i in 0..at { materials[i].unit == contents.units[i] }
+  listed = outline.parse(folder.read(outline.file_name))
+  var ignored = misfiling.check_folders(folder, listed), materials = List<Material>()
+  for at, unit in listed.units {
+    invariant materials.size == at and every i in 0..at { materials[i].unit == listed.units[i] }
 
     materials.push(read_material(folder, unit, edit ignored))
   }
 
-  Survey { book: Book { languages: contents.languages, materials }, ignored }
+  Survey { book: Book { languages: listed.languages, materials }, ignored }
 }

@@ -89,7 +89,7 @@ test "a file isn't a note just because that word is in its path" {
   expect revision("am/text.1") == :noted(approved, :present("am/text.1.footnote"))
   expect surveyed().book.materials[0].strays.is_empty()
   Fs.files["book/plants/my.note.files/a.md"] = []
-  expect surveyed() fails Refusal { misfiled: [:folder("plants/my.note.files")] }
+  expect surveyed() fails misfiling.Refusal { misfiled: [:folder("plants/my.note.files")] }
 }
 
 const trusted_endings: List<Text> = [
@@ -200,7 +200,7 @@ test "a note anywhere in a unit's folder is a revision or a stray, or gets the b
   path.add("text.2.note")
   Fs.files["book/plants/{path}"] = []
   if path.starts_with("text.3.pages/") {
-    expect surveyed() fails Refusal { misfiled: [:folder("plants/text.3.pages")] }
+    expect surveyed() fails misfiling.Refusal { misfiled: [:folder("plants/text.3.pages")] }
   } else if path.count("/") == 1 {
     expect revision(path) is not none
   } else {
