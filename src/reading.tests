@@ -1,6 +1,7 @@
 import file_details
 import system { FakeDisk }
 import ./helpers { id }
+import ./history { Revision }
 import ./notes { Note }
 
 const approved = Note { source: none, is_approved: true }
