@@ -24,9 +24,7 @@ spec fn is_marked(path: Str) -> Bool {
 // for it too. Its source is one that its part can come from.
 pub spec fn was_read_as(id: Id, revision: Revision) -> Bool {
   if revision is :noted(note, file) {
-    (if file is :present(path) {
-      is_named_for(path, id) and not path.ends_with(notes.suffix) and not is_marked(path)
-    })
+    (if file is :present(path) { is_named_for(path, id) and not is_marked(path) })
       and notes.is_fair_source(id.series.part, note.source)
       and any io.Folder.read(_, path, _) returned contents {
         is_named_for(path, id)
@@ -45,7 +43,7 @@ pub spec fn has_no_empty_file(revision: Revision, entries: [io.Entry]) -> Bool {
 
 // If the entry is a `.note` file of a text or a drawing, it was read. And if it has the line
 // `source: original`, the revision counts as one, whatever else is in that note or beside it.
-pub spec fn was_heeded(id: Id, is_original: Bool, entry: io.Entry) -> Bool {
+pub spec fn was_original_line_heeded(id: Id, is_original: Bool, entry: io.Entry) -> Bool {
   if id.series.part is not :answers and entry.stat.kind is :file and entry.name.ends_with(".note") {
     any io.Folder.read(_, path, _) returned contents {
       path == entry.name and if fields.says(contents, "source", "original") { is_original }
@@ -70,7 +68,9 @@ fn read_clear(folder: io.Folder, id: Id, entries: [io.Entry]) -> Revision {
   }
 
   claim if succeeds {
-    every entry in entries { was_heeded(id, result.counts_as_original(), entry) }
+    every entry in entries {
+      was_original_line_heeded(id, result.counts_as_original(), entry)
+    }
   }
 
   if entries.first_where(entry => role_of(entry) is :link_or_folder) is some(odd) {
@@ -115,7 +115,7 @@ fn says_original(folder: io.Folder, id: Id, entries: [io.Entry]) -> Bool {
 
   var is_said = false
   for at, entry in entries {
-    invariant every done in 0..at { was_heeded(id, is_said, entries[done]) }
+    invariant every done in 0..at { was_original_line_heeded(id, is_said, entries[done]) }
 
     if role_of(entry) is :note and fields.has_line(folder.read(entry.name), "source", "original") {
       is_said = true
@@ -133,7 +133,9 @@ pub fn read_revision(folder: io.Folder, id: Id, entries: [io.Entry]) -> Revision
   }
 
   claim if succeeds {
-    every entry in entries { was_heeded(id, result.counts_as_original(), entry) }
+    every entry in entries {
+      was_original_line_heeded(id, result.counts_as_original(), entry)
+    }
   }
 
   read_clear(folder, id, entries) catch Doubt(doubt) {

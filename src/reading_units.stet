@@ -6,7 +6,7 @@ import ./naming { is_hidden, is_misplaced_note }
 import ./notes
 import ./outline { Unit }
 import ./reading_revisions {
-  has_no_empty_file, is_named_for, read_revision, was_heeded, was_read_as,
+  has_no_empty_file, is_named_for, read_revision, was_original_line_heeded, was_read_as,
 }
 import ./revisions { Id }
 
@@ -67,7 +67,7 @@ pub fn read_material(book: io.Folder, unit: Unit, edit ignored: List<Text>) -> M
       every entry in found {
         if listed_revision(unit, entry.name) is some(id) {
           result.history.get(id) is some(revision)
-            and was_heeded(id, revision.counts_as_original(), entry)
+            and was_original_line_heeded(id, revision.counts_as_original(), entry)
         }
       }
     }
@@ -113,7 +113,9 @@ pub fn read_material(book: io.Folder, unit: Unit, edit ignored: List<Text>) -> M
 
     invariant every done, its_entries in by_revision {
       if material.history.get(done) is some(revision) {
-        every entry in its_entries { was_heeded(done, revision.counts_as_original(), entry) }
+        every entry in its_entries {
+          was_original_line_heeded(done, revision.counts_as_original(), entry)
+        }
       }
     }
 
