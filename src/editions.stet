@@ -120,7 +120,7 @@ pub fn Material.parts(self) -> List<Part> {
 pub fn Material.paths_of(self, id: Id) -> List<Text> {
   match @history.get(id) {
     some(:noted(_, :present(file))) => ["{@unit.name}/{file}"]
-    some(:unclear(_, files, _)) => files.map(file => "{@unit.name}/{file}")
+    some(:unclear(unclear)) => unclear.files.map(file => "{@unit.name}/{file}")
     some(:noted(_, :deleted | :empty)) | none => []
   }
 }

@@ -33,7 +33,7 @@ test "one blocked unit blocks the edition" {
   match each(0..3) {
     0 => material.unit.drawings.push("flower")
     1 => material.strays.push("am/txet.2.md.note")
-    else => material.history.put(helpers.id("am/answers.1"), :unclear("has no note", [], false))
+    else => material.history.put(helpers.id("am/answers.1"), helpers.unclear("has no note"))
   }
 
   expect assemble(book, amharic) is none

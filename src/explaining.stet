@@ -26,8 +26,8 @@ fn describe(history: History, chain: [Id], flaw: Flaw) -> Text {
       later = Id { ..flaw.at, number }
       match history.get(later) {
         some(:noted(_, _)) => "stale: {who} had a substantive revision in {later.label()}"
-        some(:unclear(problem, _, _)) =>
-          "maybe stale: {who} was revised in {later.label()}, which {problem}"
+        some(:unclear(unclear)) =>
+          "maybe stale: {who} was revised in {later.label()}, which {unclear.problem}"
         none => "maybe stale: {who} was revised in {later.label()}, which isn't there"
       }
     }

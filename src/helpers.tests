@@ -1,6 +1,6 @@
 import codec
 import sha256
-import ./history { File, History }
+import ./history { File, History, Revision, Unclear }
 import ./model
 import ./notes { Note }
 import ./outline { Keeps }
@@ -11,6 +11,10 @@ pub fn id(name: Str) -> Id {
 }
 
 pub fn keeps_of(names: [Str]) -> Keeps { Map.of(names, name => (id(name).series, id(name).number)) }
+
+pub fn unclear(problem: Str, files: [Text] = [], says_original: Bool = false) -> Revision {
+  :unclear(Unclear { problem, files, says_original })
+}
 
 // Each line is a revision, its source, and any of the words draft, minor, wordless, deleted,
 // empty and unclear, as in "om/text.2 am/text.1 minor". An unclear one has no note, unless the line
@@ -33,7 +37,8 @@ pub fn history_of(lines: [Str]) -> History {
       id(words[0]),
       if words.has("unclear") {
         problem = if words.has("noted") { "has more than one note" } else { "has no note" }
-        :unclear(problem, ["{words[0]}.md"], words.has("noted") and note.source is none)
+        says_original = words.has("noted") and note.source is none
+        unclear(problem, ["{words[0]}.md"], says_original)
       } else {
         :noted(note, file)
       },

@@ -11,9 +11,14 @@ pub type File = present(path: Text) | deleted | empty
 pub type Revision =
   // A note still records its revision after the file is deleted.
   | noted(Note, file: File)
-  // It exists, but can't be trusted. `problem` is like "has no note", and `files` has the paths of
-  // its plain files that aren't empty. `says_original` is whether a note of its own does.
-  | unclear(problem: Text, files: List<Text>, says_original: Bool)
+  | unclear(Unclear)
+
+// A revision that exists, but can't be trusted.
+pub data Unclear {
+  problem: Text,                // such as "has no note"
+  files: List<Text> = [],       // the paths of its plain files that aren't empty
+  says_original: Bool = false,  // one of its `.note` files has the line `source: original`
+}
 
 pub data History { series: Map<Series, Map<Number, Revision>> = Map() }
 
@@ -73,7 +78,7 @@ pub fn History.series_of(self, part: Part) -> List<Series> {
 fn History.is_original(self, id: Id) -> Bool {
   match @get(id) {
     some(:noted(note, _)) => note.source is none
-    some(:unclear(_, _, says_original)) => says_original
+    some(:unclear(unclear)) => unclear.says_original
     none => false
   }
 }
@@ -208,8 +213,8 @@ pub fn History.trace(self, start: Id) -> Trace {
     chain.push(at)
     note = match @get(at) {
       some(:noted(found, _)) => found
-      some(:unclear(problem, _, _)) => {
-        flaws.push(Flaw { at, reason: :unclear(problem) })
+      some(:unclear(unclear)) => {
+        flaws.push(Flaw { at, reason: :unclear(unclear.problem) })
         break
       }
       none => {

@@ -34,7 +34,10 @@ pub spec fn History.is_bare_everywhere(self, part: Part) -> Bool {
 
 // This is only for the rule against two originals.
 pub spec fn Revision.counts_as_original(self) -> Bool {
-  self is :unclear(_, _, true) or (self is :noted(note, _) and note.source is none)
+  match self {
+    :noted(note, _) => note.source is none
+    :unclear(unclear) => unclear.says_original
+  }
 }
 
 // It's an original, and no later revision has a clear note that makes it substantive.

@@ -125,7 +125,7 @@ test "a file that's deleted or empty, then or now, isn't an edit" {
 
 test "an unclear revision is edited too, unless one of its files has the recorded bytes" {
   var book = book_with([])
-  book.materials[0].history.put(id("ti/text.1"), :unclear("has two files", ["a", "b"], false))
+  book.materials[0].history.put(id("ti/text.1"), helpers.unclear("has two files", ["a", "b"]))
   unclear: Text = "text.md unclear: ti/text.1 has two files"
   expect shown(book, tigrinya(), edited: [each("a", "b")]) == [unclear]
   expect shown(book, tigrinya(), edited: ["a", "b"]) == ["text.md edited ti/text.1", unclear]

@@ -1,7 +1,7 @@
 import file_details
 import system { FakeDisk }
-import ./helpers { id }
-import ./history { Revision }
+import ./helpers { id, unclear }
+import ./history { Revision, Unclear }
 import ./notes { Note }
 
 const approved = Note { source: none, is_approved: true }
@@ -45,24 +45,24 @@ test "a revision is unclear without one good note" {
   contents = each("", "Plants need water.")
   files: List<Text> = if contents == "" { [] } else { ["am/text.2.md"] }
   io.save("book/plants/am/text.2.md", contents)
-  expect revision("am/text.2") == :unclear("has no note", files, false)
+  expect revision("am/text.2") == unclear("has no note", files)
   io.save("book/plants/am/text.2.note", "approved: maybe")
   expect revision("am/text.2")
-    == :unclear("has a mistake in its note (line 1: approved has to be yes or no)", files, false)
+    == unclear("has a mistake in its note (line 1: approved has to be yes or no)", files)
   io.save("book/plants/am/text.1.md.note", "")
-  expect revision("am/text.1") == :unclear(
+  expect revision("am/text.1") == unclear(
     "has more than one note (am/text.1.md.note, am/text.1.note)",
     ["am/text.1.md"],
-    true,
+    says_original: true,
   )
 }
 
 test "an approval isn't guessed to be for one of two files" {
   io.save("book/plants/am/text.01.odt", "Plants need water.")
-  expect revision("am/text.1") == :unclear(
+  expect revision("am/text.1") == unclear(
     "has more than one file (am/text.01.odt, am/text.1.md)",
     ["am/text.01.odt", "am/text.1.md"],
-    true,
+    says_original: true,
   )
 }
 
@@ -75,7 +75,7 @@ test "a note with an altered ending is neither a revision's file, nor trusted as
   if each(false, true) { io.remove("book/plants/am/text.1.md") }
   if each(false, true) { io.remove("book/plants/am/text.1.note") }
   io.save("book/plants/am/text.1{altered_note_ending()}", "source: original\napproved: yes")
-  expect revision("am/text.1") is some(:unclear(_, _, _))
+  expect revision("am/text.1") is some(:unclear(_))
 }
 
 test "a note with an altered ending is still a stray if it fits nothing" {
@@ -129,7 +129,7 @@ test "a revision's only file can be staged just if its last ending is a trusted 
     == if contents == "" {
       :noted(approved, :empty)
     } else if endings.last() is some(last) and partial_endings.has(last) {
-      :unclear("has only a partial or backup file ({path})", [path], true)
+      unclear("has only a partial or backup file ({path})", [path], says_original: true)
     } else {
       :noted(approved, :present(path))
     }
@@ -141,7 +141,7 @@ test "a file with any ending that begins with note is a second note, and never t
   (path, endings) = save_under_any(note_endings + [".md", ".bak"], each("", "approved: yes"))
   if endings.any(ending => note_endings.has(ending)) {
     expect revision("am/text.1")
-      == :unclear("has more than one note (am/text.01.note, {path})", [], true)
+      == unclear("has more than one note (am/text.01.note, {path})", [], says_original: true)
   }
 }
 
@@ -155,14 +155,20 @@ test "a partial file is only mentioned as one if nothing else makes its revision
   io.save("book/plants/am/text.1.md.part", "")
   expect revision("am/text.1") == :noted(approved, :present("am/text.1.md"))
   io.save("book/plants/am/text.1.md.part", "Plants ne")
-  expect revision("am/text.1")
-    is some(:unclear("has more than one file (am/text.1.md, am/text.1.md.part)", _, _))
+  expect revision("am/text.1") is some(:unclear(Unclear {
+    problem: "has more than one file (am/text.1.md, am/text.1.md.part)",
+    ..,
+  }))
+
   io.remove("book/plants/am/text.1.md")
   io.save("book/plants/am/text.1.note", "source: original")
-  expect revision("am/text.1")
-    is some(:unclear("has a mistake in its note (it has no `approved:` line)", _, _))
+  expect revision("am/text.1") is some(:unclear(Unclear {
+    problem: "has a mistake in its note (it has no `approved:` line)",
+    ..,
+  }))
+
   io.remove("book/plants/am/text.1.note")
-  expect revision("am/text.1") is some(:unclear("has no note", _, _))
+  expect revision("am/text.1") is some(:unclear(Unclear { problem: "has no note", .. }))
 }
 
 test "a link isn't followed" {
@@ -170,7 +176,7 @@ test "a link isn't followed" {
   file_details.make_symlink("../../book.txt", "book/plants/am/text.1.md")
   file_details.make_symlink("plants", "book/water")
   expect revision("am/text.1")
-    == :unclear("has something that isn't a plain file (am/text.1.md)", [], true)
+    == unclear("has something that isn't a plain file (am/text.1.md)", [], says_original: true)
   expect surveyed().ignored == ["water"]
 }
 

@@ -1,7 +1,7 @@
 // Reads one revision from all that's named for it, and says why if it's unclear.
 import io
 import ./fields
-import ./history { Revision }
+import ./history { Revision, Unclear }
 import ./naming { role_of }
 import ./notes
 import ./revisions { Id }
@@ -139,6 +139,10 @@ pub fn read_revision(folder: io.Folder, id: Id, entries: [io.Entry]) -> Revision
   }
 
   read_clear(folder, id, entries) catch Doubt(doubt) {
-    :unclear(doubt.problem, paths_of(files_among(entries)), says_original(folder, id, entries))
+    :unclear(Unclear {
+      problem: doubt.problem,
+      files: paths_of(files_among(entries)),
+      says_original: says_original(folder, id, entries),
+    })
   }
 }
