@@ -61,7 +61,7 @@ fn why_unusable(history: History, id: Id) -> List<Text> {
 
 // Only the newest revision is explained, since that's the one that somebody would mend.
 fn why_not_newest(history: History, series: Series) -> List<Text> {
-  newest = history.ids_in(series).first()
+  newest = history.newest_in(series)
     else return ["missing: there's no {series.language}/{series.part.label()}"]
 
   why_unusable(history, newest)
@@ -76,7 +76,7 @@ fn why_not_own(history: History, keeps: Keeps, own: Series) -> List<Text> {
 pub fn describe_labeled(id: Id) -> Text { "labeled: {id.label()} has words, so it can't be shared" }
 
 fn why_not_shared(history: History, series: Series) -> List<Text> {
-  if history.ids_in(series).first() is some(newest)
+  if history.newest_in(series) is some(newest)
       and history.get(newest) is some(:noted(note, _))
       and note.has_words {
     return [describe_labeled(newest)]
@@ -196,5 +196,5 @@ pub fn unused(material: Material, languages: [Language]) -> List<Id> {
 
   material.history.series.keys()
     .filter(series => not used.has(series))
-    .map(series => material.history.ids_in(series)[0])
+    .map(series => material.history.newest_in(series) else panic("every series has a revision"))
 }

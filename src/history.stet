@@ -95,12 +95,10 @@ pub fn History.is_wordless(self, id: Id) -> Bool {
 pub fn History.is_labeled(self, part: Part) -> Bool {
   claim result == not @is_bare_everywhere(part)
 
-  @series_of(part).any(series => {
-    @ids_in(series).first() is some(newest) and not @is_wordless(newest)
-  })
+  @series_of(part).any(series => @newest_in(series) is some(newest) and not @is_wordless(newest))
 }
 
-fn History.newest_in(self, series: Series) -> Id? {
+pub fn History.newest_in(self, series: Series) -> Id? {
   claim every id: Id { (result == id) == (id.series == series and @is_newest(id)) }
 
   @ids_in(series).first()
