@@ -3,10 +3,7 @@ import ./choosing { Pair, Pick }
 import ./history { History }
 import ./outline { Language, Unit }
 import ./revisions { Id, Part }
-
-// What was found for one unit. `strays` has the paths of the notes that fit nothing in book.txt.
-// Each could be a substantive revision under the wrong name, so it blocks the unit.
-pub data Material { unit: Unit, history: History, strays: List<Text> = [] }
+import ./materials { Material }
 
 pub data Book { languages: List<Language>, materials: List<Material> }
 
@@ -22,13 +19,6 @@ pub fn Chapter.picks(self) -> List<Pick> {
   claim result == @files()
 
   [@pair.text, @pair.answers] + @drawings
-}
-
-// Nothing blocks the unit in every edition.
-pub spec fn Material.is_in_order(self) -> Bool {
-  @strays.is_empty()
-    and @history.has_one_origin(:text)
-    and every name in @unit.drawings { @history.has_one_origin(:drawing(name)) }
 }
 
 pub spec fn is_complete(material: Material, language: Text, chapter: Chapter) -> Bool {
@@ -101,28 +91,6 @@ pub spec fn Book.has_edition(self, edition: Edition) -> Bool {
 pub spec fn Book.yields(self, complete: [Edition]) -> Bool {
   complete.map(edition => edition.language) == @languages.filter(language => @is_ready_in(language))
     and every edition in complete { @has_edition(edition) }
-}
-
-// Has a list for each part that has current originals in several folders, with the text's first.
-// One of them may be a translation that would never go stale, so they block the unit.
-pub fn Material.rival_originals(self) -> List<List<Id>> {
-  parts = [Part.text] + @unit.drawings.map(name => Part.drawing(name))
-  parts.filter_map(part => @history.rival_originals(part))
-}
-
-// What every edition has to have of the unit.
-pub fn Material.parts(self) -> List<Part> {
-  [Part.text, Part.answers] + @unit.drawings.map(name => Part.drawing(name))
-}
-
-// Where the revision's file is in the book's folder, unless it's deleted or empty. An unclear
-// revision may have several.
-pub fn Material.paths_of(self, id: Id) -> List<Text> {
-  match @history.get(id) {
-    some(:noted(_, :present(file))) => ["{@unit.name}/{file}"]
-    some(:unclear(unclear)) => unclear.files.map(file => "{@unit.name}/{file}")
-    some(:noted(_, :deleted | :empty)) | none => []
-  }
 }
 
 pub fn make_chapter(material: Material, language: Text) -> Chapter? {

@@ -1,9 +1,10 @@
 // Says why a unit is blocked, and what was passed over or isn't used. It decides nothing.
 import ./choosing
-import ./editions { Chapter, Material }
+import ./editions { Chapter }
 import ./history { Flaw, History }
 import ./outline { Keeps, Language }
 import ./revisions { Id, Series }
+import ./materials { Material }
 
 // Begins a sentence about the revision `at`, with how `chain` leads to it.
 fn subject(chain: [Id], at: Id) -> Text {

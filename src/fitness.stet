@@ -1,11 +1,12 @@
 // What it means to be fit to print, for the claims. Nothing here is run.
-import ./editions { Book, Material }
+import ./editions { Book }
 import ./hashing { Digests }
 import ./history { History }
 import ./inspecting { Staged }
 import ./layout
 import ./records { Entry, Link, Place, Record }
 import ./revisions { Id, Part }
+import ./materials { Material }
 
 pub spec fn is_unaltered(staged: Staged) -> Bool {
   every _, entry in staged.record.entries { staged.digests.get(entry.path) == entry.digest }

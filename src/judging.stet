@@ -1,5 +1,5 @@
 // Judges a staged edition against today's book.
-import ./editions { Book, Material }
+import ./editions { Book }
 import ./explaining
 import ./fitness
 import ./hashing { Digests }
@@ -8,6 +8,7 @@ import ./inspecting { Staged }
 import ./layout
 import ./records { Entry, Link, Place, Record }
 import ./revisions { Id, Part }
+import ./materials { Material }
 
 pub type Problem =
   | missing

@@ -3,11 +3,12 @@ import file_trees
 import io
 import system
 import ./choosing { Pick }
-import ./editions { Book, Edition, Material }
+import ./editions { Book, Edition }
 import ./hashing { Digests }
 import ./layout
 import ./records { Digest, Entry, Link, Record }
 import ./revisions { Id }
+import ./materials { Material }
 
 // A chosen file had something in it when the book was read, but not when it was copied.
 pub data Emptied { path: Text }
