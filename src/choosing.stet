@@ -1,6 +1,6 @@
 // Chooses the files that make up one unit in one language.
 import ./history { History, keeps_its_part }
-import ./outline { Keeps }
+import ./materials { Material }
 import ./revisions { Id, Series }
 
 // A revision that may be staged. `file` is its path in the unit's folder, and `chain` leads from
@@ -18,35 +18,29 @@ pub spec fn is_usable(history: History, pick: Pick) -> Bool {
 }
 
 // If the revision's part is kept for this language's edition, it's the very one that's kept.
-pub spec fn is_as_kept(keeps: Keeps, language: Text, id: Id) -> Bool {
-  if keeps.get(Series { language, part: id.series.part }) is some(number) {
+pub spec fn is_as_kept(material: Material, language: Text, id: Id) -> Bool {
+  if material.unit.keeps.get(Series { language, part: id.series.part }) is some(number) {
     id.series.language == language and id.number == number
   }
 }
 
-pub spec fn is_fit_pair(history: History, keeps: Keeps, language: Text, pair: Pair) -> Bool {
+pub spec fn is_fit_pair(material: Material, language: Text, pair: Pair) -> Bool {
   pair.text.id.series == Series { language, part: :text }
     and pair.answers.id.series == Series { language, part: :answers }
-    and is_usable(history, pair.text)
-    and is_usable(history, pair.answers)
+    and is_usable(material.history, pair.text)
+    and is_usable(material.history, pair.answers)
     and pair.text.original == pair.answers.original
-    and is_as_kept(keeps, language, pair.text.id)
-    and is_as_kept(keeps, language, pair.answers.id)
+    and is_as_kept(material, language, pair.text.id)
+    and is_as_kept(material, language, pair.answers.id)
 }
 
-pub spec fn is_fit_drawing(
-  history: History,
-  keeps: Keeps,
-  language: Text,
-  name: Text,
-  pick: Pick,
-) -> Bool {
+pub spec fn is_fit_drawing(material: Material, language: Text, name: Text, pick: Pick) -> Bool {
   pick.id.series.part == :drawing(name)
-    and is_usable(history, pick)
-    and is_as_kept(keeps, language, pick.id)
-    and history.note_of(pick.id.series, pick.id.number) is some(note)
+    and is_usable(material.history, pick)
+    and is_as_kept(material, language, pick.id)
+    and material.history.note_of(pick.id.series, pick.id.number) is some(note)
     and if pick.id.series.language != language {
-      not note.has_words and history.is_bare_everywhere(:drawing(name))
+      not note.has_words and material.history.is_bare_everywhere(:drawing(name))
     }
 }
 
@@ -93,58 +87,56 @@ fn usable_in(history: History, series: Series) -> List<Pick> {
   history.ids_in(series).filter_map(id => pick_if_usable(history, id))
 }
 
-spec fn is_candidate(history: History, keeps: Keeps, series: Series, pick: Pick) -> Bool {
+spec fn is_candidate(material: Material, series: Series, pick: Pick) -> Bool {
   pick.id.series == series
-    and is_usable(history, pick)
-    and is_as_kept(keeps, series.language, pick.id)
+    and is_usable(material.history, pick)
+    and is_as_kept(material, series.language, pick.id)
 }
 
 // What an edition may have of a part from its own folder, newest first. If a revision is kept,
 // that's the only one, and it still has to be usable.
-pub fn candidates(history: History, keeps: Keeps, own: Series) -> List<Pick> {
-  claim every pick in result { is_candidate(history, keeps, own, pick) }
+pub fn candidates(material: Material, own: Series) -> List<Pick> {
+  claim every pick in result { is_candidate(material, own, pick) }
   claim every pick: Pick {
-    if is_candidate(history, keeps, own, pick) { result.has(pick) }
+    if is_candidate(material, own, pick) { result.has(pick) }
   }
 
   claim every j in 0..result.size {
     every i in 0..j { result[i].id.number >= result[j].id.number }
   }
 
-  number = keeps.get(own) else return usable_in(history, own)
-  kept = pick_if_usable(history, Id { series: own, number }) else return []
+  number = material.unit.keeps.get(own) else return usable_in(material.history, own)
+  kept = pick_if_usable(material.history, Id { series: own, number }) else return []
   [kept]
 }
 
 // Returns the newest text that has answers from the same source revision, and the newest of those.
-pub fn choose_pair(history: History, keeps: Keeps, language: Text) -> Pair? {
-  claim if result is some(pair) { is_fit_pair(history, keeps, language, pair) }
+pub fn choose_pair(material: Material, language: Text) -> Pair? {
+  claim if result is some(pair) { is_fit_pair(material, language, pair) }
 
   // If any pair is fit, one is chosen, and no fit pair is newer.
   claim every other: Pair {
-    if is_fit_pair(history, keeps, language, other) {
-      result is some(pair) and is_as_new(pair, other)
-    }
+    if is_fit_pair(material, language, other) { result is some(pair) and is_as_new(pair, other) }
   }
 
-  all_answers = candidates(history, keeps, Series { language, part: :answers })
-  texts = candidates(history, keeps, Series { language, part: :text })
+  all_answers = candidates(material, Series { language, part: :answers })
+  texts = candidates(material, Series { language, part: :text })
   prove every other: Pair {
-    if is_fit_pair(history, keeps, language, other) {
+    if is_fit_pair(material, language, other) {
       texts.has(other.text) and all_answers.has(other.answers)
     }
   }
 
   for at, text in texts {
     invariant every other: Pair {
-      if is_fit_pair(history, keeps, language, other) {
+      if is_fit_pair(material, language, other) {
         every i in 0..at { texts[i] != other.text }
       }
     }
 
     if all_answers.first_where(each => each.original == text.original) is some(answers) {
       prove every other: Pair {
-        if is_fit_pair(history, keeps, language, other) and other.text.id.number == text.id.number {
+        if is_fit_pair(material, language, other) and other.text.id.number == text.id.number {
           other.text == text
         }
       }
@@ -158,20 +150,20 @@ pub fn choose_pair(history: History, keeps: Keeps, language: Text) -> Pair? {
 
 // Returns the language's own drawing if that's usable. Otherwise it returns one without words,
 // unless one of its own is kept, or some folder shows that the drawing is meant to have labels.
-pub fn choose_drawing(history: History, keeps: Keeps, language: Text, name: Text) -> Pick? {
-  claim if result is some(pick) { is_fit_drawing(history, keeps, language, name, pick) }
+pub fn choose_drawing(material: Material, language: Text, name: Text) -> Pick? {
+  claim if result is some(pick) { is_fit_drawing(material, language, name, pick) }
 
   // If any drawing is fit, one is chosen, and no fit drawing should have come before it.
   claim every other: Pick {
-    if is_fit_drawing(history, keeps, language, name, other) {
+    if is_fit_drawing(material, language, name, other) {
       result is some(pick) and is_as_good(language, pick.id, other.id)
     }
   }
 
   own = Series { language, part: :drawing(name) }
-  if candidates(history, keeps, own).first() is some(pick) { return pick }
-  if keeps.has(own) or history.is_labeled(:drawing(name)) { return none }
-  choose_shared(history, name)
+  if candidates(material, own).first() is some(pick) { return pick }
+  if material.unit.keeps.has(own) or material.history.is_labeled(:drawing(name)) { return none }
+  choose_shared(material.history, name)
 }
 
 // Returns the newest usable drawing without words, from the first language that has one.

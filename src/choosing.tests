@@ -1,4 +1,9 @@
 import ./helpers { history_of, keeps_of }
+import ./outline { Unit }
+
+fn material_of(lines: [Str], kept: [Str]) -> Material {
+  Material { unit: Unit { name: "plants", keeps: keeps_of(kept) }, history: history_of(lines) }
+}
 
 // Returns the text and the answers that are chosen for Afaan Oromo.
 fn pair_from(lines: [Str], kept: [Str] = []) -> Text {
@@ -10,7 +15,7 @@ fn pair_from(lines: [Str], kept: [Str] = []) -> Text {
   ]
 
   all_lines.extend(lines)
-  pair = choose_pair(history_of(all_lines), keeps_of(kept), "om") else return "none"
+  pair = choose_pair(material_of(all_lines, kept), "om") else return "none"
   "{pair.text.id.label()} {pair.answers.id.label()}"
 }
 
@@ -82,7 +87,7 @@ test "a kept revision has to be usable, and no other stands in for it" {
 expect pair_from(two_pairs, ["am/text.1", "ti/answers.1"]) == "om/text.2 om/answers.2"
 
 fn leaf_from(lines: [Str], kept: [Str] = []) -> Text {
-  pick = choose_drawing(history_of(lines), keeps_of(kept), "ti", "leaf") else return "none"
+  pick = choose_drawing(material_of(lines, kept), "ti", "leaf") else return "none"
   pick.id.label()
 }
 

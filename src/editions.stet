@@ -24,29 +24,21 @@ pub fn Chapter.picks(self) -> List<Pick> {
 pub spec fn is_complete(material: Material, language: Text, chapter: Chapter) -> Bool {
   chapter.unit == material.unit.name
     and material.is_in_order()
-    and choosing.is_fit_pair(material.history, material.unit.keeps, language, chapter.pair)
+    and choosing.is_fit_pair(material, language, chapter.pair)
     and chapter.drawings.size == material.unit.drawings.size
     and every at, name in material.unit.drawings {
-      choosing.is_fit_drawing(
-        material.history,
-        material.unit.keeps,
-        language,
-        name,
-        chapter.drawings[at],
-      )
+      choosing.is_fit_drawing(material, language, name, chapter.drawings[at])
     }
 }
 
 // No other files that could have been used should have come before the chapter's.
 pub spec fn is_best(material: Material, language: Text, chapter: Chapter) -> Bool {
   (every other: Pair {
-    if choosing.is_fit_pair(material.history, material.unit.keeps, language, other) {
-      choosing.is_as_new(chapter.pair, other)
-    }
+    if choosing.is_fit_pair(material, language, other) { choosing.is_as_new(chapter.pair, other) }
   })
     and every at, name in material.unit.drawings {
       every other: Pick {
-        if choosing.is_fit_drawing(material.history, material.unit.keeps, language, name, other) {
+        if choosing.is_fit_drawing(material, language, name, other) {
           at < chapter.drawings.size
             and choosing.is_as_good(language, chapter.drawings[at].id, other.id)
         }
@@ -57,13 +49,9 @@ pub spec fn is_best(material: Material, language: Text, chapter: Chapter) -> Boo
 // The unit has files that would complete it, whichever of them is chosen.
 pub spec fn can_be_completed(material: Material, language: Text) -> Bool {
   material.is_in_order()
-    and (any pair: Pair {
-      choosing.is_fit_pair(material.history, material.unit.keeps, language, pair)
-    })
+    and (any pair: Pair { choosing.is_fit_pair(material, language, pair) })
     and every name in material.unit.drawings {
-      any pick: Pick {
-        choosing.is_fit_drawing(material.history, material.unit.keeps, language, name, pick)
-      }
+      any pick: Pick { choosing.is_fit_drawing(material, language, name, pick) }
     }
 }
 
@@ -99,12 +87,10 @@ pub fn make_chapter(material: Material, language: Text) -> Chapter? {
   claim (result is not none) == can_be_completed(material, language)
 
   if not material.strays.is_empty() or not material.rival_originals().is_empty() { return none }
-  pair = try choosing.choose_pair(material.history, material.unit.keeps, language)
+  pair = try choosing.choose_pair(material, language)
   var drawings = List<Pick>()
   for name in material.unit.drawings {
-    drawings.push(
-      try choosing.choose_drawing(material.history, material.unit.keeps, language, name)
-    )
+    drawings.push(try choosing.choose_drawing(material, language, name))
   }
 
   Chapter { unit: material.unit.name, pair, drawings }

@@ -2,7 +2,7 @@
 import ./choosing
 import ./editions { Chapter }
 import ./history { Flaw, History }
-import ./outline { Keeps, Language }
+import ./outline { Language }
 import ./revisions { Id, Series }
 import ./materials { Material }
 
@@ -69,9 +69,9 @@ fn why_not_newest(history: History, series: Series) -> List<Text> {
 }
 
 // Explains the revision in its own folder that an edition would be expected to have.
-fn why_not_own(history: History, keeps: Keeps, own: Series) -> List<Text> {
-  number = keeps.get(own) else return why_not_newest(history, own)
-  why_unusable(history, Id { series: own, number })
+fn why_not_own(material: Material, own: Series) -> List<Text> {
+  number = material.unit.keeps.get(own) else return why_not_newest(material.history, own)
+  why_unusable(material.history, Id { series: own, number })
 }
 
 pub fn describe_labeled(id: Id) -> Text { "labeled: {id.label()} has words, so it can't be shared" }
@@ -91,20 +91,20 @@ pub fn describe_mismatch(text: Id, text_original: Id, answers: Id, answers_origi
     + "but {answers.label()} to {answers_original.label()}"
 }
 
-fn why_not_paired(history: History, keeps: Keeps, language: Text) -> List<Text> {
+fn why_not_paired(material: Material, language: Text) -> List<Text> {
   text_series = Series { language, part: :text }
   answer_series = Series { language, part: :answers }
-  texts = choosing.candidates(history, keeps, text_series)
-  all_answers = choosing.candidates(history, keeps, answer_series)
+  texts = choosing.candidates(material, text_series)
+  all_answers = choosing.candidates(material, answer_series)
 
   // When just one side has nothing usable, the other side isn't in the way.
   var reasons = List<Text>()
   if texts.is_empty() or not all_answers.is_empty() {
-    reasons.append(why_not_own(history, keeps, text_series))
+    reasons.append(why_not_own(material, text_series))
   }
 
   if all_answers.is_empty() or not texts.is_empty() {
-    reasons.append(why_not_own(history, keeps, answer_series))
+    reasons.append(why_not_own(material, answer_series))
   }
 
   if texts.first() is some(text)
@@ -116,9 +116,10 @@ fn why_not_paired(history: History, keeps: Keeps, language: Text) -> List<Text> 
   reasons
 }
 
-fn why_no_drawing(history: History, keeps: Keeps, own: Series) -> List<Text> {
-  var reasons = why_not_own(history, keeps, own)
-  if history.ids_in(own).is_empty() and not keeps.has(own) {
+fn why_no_drawing(material: Material, own: Series) -> List<Text> {
+  history = material.history
+  var reasons = why_not_own(material, own)
+  if history.ids_in(own).is_empty() and not material.unit.keeps.has(own) {
     for other in history.series_of(own.part) { reasons.append(why_not_shared(history, other)) }
   }
 
@@ -143,16 +144,14 @@ pub fn why_not_in_order(material: Material) -> List<Text> {
 
 // Returns nothing if the unit is complete in this language.
 pub fn blockers(material: Material, language: Text) -> List<Text> {
-  history = material.history
-  keeps = material.unit.keeps
   var reasons = why_not_in_order(material)
-  if choosing.choose_pair(history, keeps, language) is none {
-    reasons.append(why_not_paired(history, keeps, language))
+  if choosing.choose_pair(material, language) is none {
+    reasons.append(why_not_paired(material, language))
   }
 
   for name in material.unit.drawings {
-    if choosing.choose_drawing(history, keeps, language, name) is none {
-      reasons.append(why_no_drawing(history, keeps, Series { language, part: :drawing(name) }))
+    if choosing.choose_drawing(material, language, name) is none {
+      reasons.append(why_no_drawing(material, Series { language, part: :drawing(name) }))
     }
   }
 
@@ -162,11 +161,10 @@ pub fn blockers(material: Material, language: Text) -> List<Text> {
 // Says why a complete unit doesn't use the files that one would expect it to.
 pub fn passed_over(material: Material, language: Text, chapter: Chapter) -> List<Text> {
   history = material.history
-  keeps = material.unit.keeps
-  var reasons = why_not_paired(history, keeps, language)
+  var reasons = why_not_paired(material, language)
   for pick in chapter.drawings {
     own = Series { ..pick.id.series, language }
-    if not history.ids_in(own).is_empty() { reasons.append(why_not_own(history, keeps, own)) }
+    if not history.ids_in(own).is_empty() { reasons.append(why_not_own(material, own)) }
     if pick.id.series != own { reasons.append(why_not_newest(history, pick.id.series)) }
   }
 
@@ -183,8 +181,7 @@ pub fn unused(material: Material, languages: [Language]) -> List<Id> {
     }
 
     for name in material.unit.drawings {
-      if choosing.choose_drawing(material.history, material.unit.keeps, language.code, name)
-          is some(pick) {
+      if choosing.choose_drawing(material, language.code, name) is some(pick) {
         starts.push(pick.id)
       }
     }
