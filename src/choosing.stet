@@ -93,8 +93,7 @@ spec fn is_candidate(material: Material, series: Series, pick: Pick) -> Bool {
     and is_as_kept(material, series.language, pick.id)
 }
 
-// What an edition may have of a part from its own folder, newest first. If a revision is kept,
-// that's the only one, and it still has to be usable.
+// What an edition may have of a part from its own folder, newest first.
 pub fn candidates(material: Material, own: Series) -> List<Pick> {
   claim every pick in result { is_candidate(material, own, pick) }
   claim every pick: Pick {
@@ -105,9 +104,7 @@ pub fn candidates(material: Material, own: Series) -> List<Pick> {
     every i in 0..j { result[i].id.number >= result[j].id.number }
   }
 
-  number = material.unit.keeps.get(own) else return usable_in(material.history, own)
-  kept = pick_if_usable(material.history, Id { series: own, number }) else return []
-  [kept]
+  material.choices_in(own).filter_map(id => pick_if_usable(material.history, id))
 }
 
 // Returns the newest text that has answers from the same source revision, and the newest of those.

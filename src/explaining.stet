@@ -60,30 +60,22 @@ fn why_unusable(history: History, id: Id) -> List<Text> {
   reasons
 }
 
-// Only the newest revision is explained, since that's the one that somebody would mend.
-fn why_not_newest(history: History, series: Series) -> List<Text> {
-  newest = history.newest_in(series)
-    else return ["missing: there's no {series.language}/{series.part.label()}"]
-
-  why_unusable(history, newest)
-}
-
-// Explains the revision in its own folder that an edition would be expected to have.
+// Only the edition's first choice is explained, since that's the one that somebody would mend.
 fn why_not_own(material: Material, own: Series) -> List<Text> {
-  number = material.unit.keeps.get(own) else return why_not_newest(material.history, own)
-  why_unusable(material.history, Id { series: own, number })
+  first = material.choices_in(own).first()
+    else return ["missing: there's no {own.language}/{own.part.label()}"]
+
+  why_unusable(material.history, first)
 }
 
 pub fn describe_labeled(id: Id) -> Text { "labeled: {id.label()} has words, so it can't be shared" }
 
-fn why_not_shared(history: History, series: Series) -> List<Text> {
-  if history.newest_in(series) is some(newest)
-      and history.get(newest) is some(:noted(note, _))
-      and note.has_words {
-    return [describe_labeled(newest)]
+fn why_not_shared(history: History, drawing: Id) -> List<Text> {
+  if history.get(drawing) is some(:noted(note, _)) and note.has_words {
+    return [describe_labeled(drawing)]
   }
 
-  why_not_newest(history, series)
+  why_unusable(history, drawing)
 }
 
 pub fn describe_mismatch(text: Id, text_original: Id, answers: Id, answers_original: Id) -> Text {
@@ -119,8 +111,8 @@ fn why_not_paired(material: Material, language: Text) -> List<Text> {
 fn why_no_drawing(material: Material, own: Series) -> List<Text> {
   history = material.history
   var reasons = why_not_own(material, own)
-  if history.ids_in(own).is_empty() and not material.unit.keeps.has(own) {
-    for other in history.series_of(own.part) { reasons.append(why_not_shared(history, other)) }
+  if material.choices_in(own).is_empty() {
+    for newest in history.newest_of(own.part) { reasons.append(why_not_shared(history, newest)) }
   }
 
   reasons
@@ -165,7 +157,9 @@ pub fn passed_over(material: Material, language: Text, chapter: Chapter) -> List
   for pick in chapter.drawings {
     own = Series { ..pick.id.series, language }
     if not history.ids_in(own).is_empty() { reasons.append(why_not_own(material, own)) }
-    if pick.id.series != own { reasons.append(why_not_newest(history, pick.id.series)) }
+    if pick.id.series != own and history.newest_in(pick.id.series) is some(newest) {
+      reasons.append(why_unusable(history, newest))
+    }
   }
 
   reasons

@@ -105,7 +105,7 @@ pub fn History.newest_in(self, series: Series) -> Id? {
 }
 
 // Returns each folder's newest revision of the part.
-fn History.newest_of(self, part: Part) -> List<Id> {
+pub fn History.newest_of(self, part: Part) -> List<Id> {
   claim every id in result { id.series.part == part and @is_newest(id) }
   claim every id: Id {
     if id.series.part == part and @is_newest(id) { result.has(id) }

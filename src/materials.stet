@@ -1,7 +1,7 @@
 // One unit of the book: what book.txt asks of it, and what its folder has.
 import ./history { History }
 import ./outline { Unit }
-import ./revisions { Id, Part }
+import ./revisions { Id, Part, Series }
 
 // What was found for one unit. `strays` has the paths of the notes that fit nothing in book.txt.
 // Each could be a substantive revision under the wrong name, so it blocks the unit.
@@ -24,6 +24,13 @@ pub fn Material.rival_originals(self) -> List<List<Id>> {
 // What every edition has to have of the unit.
 pub fn Material.parts(self) -> List<Part> {
   [Part.text, Part.answers] + @unit.drawings.map(name => Part.drawing(name))
+}
+
+// The revisions that an edition chooses among in its own folder, newest first. One that's kept
+// takes the place of all the others, even if it isn't there.
+pub fn Material.choices_in(self, own: Series) -> List<Id> {
+  number = @unit.keeps.get(own) else return @history.ids_in(own)
+  [Id { series: own, number }]
 }
 
 // Where the revision's file is in the book's folder, unless it's deleted or empty. An unclear
