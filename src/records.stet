@@ -32,6 +32,10 @@ pub fn Record.new(code: Str) -> Record { Record { code, entries: Map() } }
 
 pub fn Record.add(edit self, take entry: Entry) { @entries.put(entry.place(), entry) }
 
+pub fn Record.add_all(edit self, take entries: List<Entry>) {
+  for entry in take entries { @add(entry) }
+}
+
 pub fn Record.paths(self) -> Set<Text> { Set.of(@entries.map((_, entry) => entry.path)) }
 
 pub fn Record.encode(self) -> Text {

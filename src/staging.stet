@@ -4,11 +4,11 @@ import io
 import system
 import ./choosing { Pick }
 import ./editions { Book, Edition }
-import ./hashing { Digests }
+import ./hashing
 import ./layout
-import ./records { Digest, Entry, Link, Record }
-import ./revisions { Id }
-import ./materials { Material }
+import ./outline
+import ./recording { Recorder }
+import ./records { Digest, Entry, Record }
 
 // A chosen file had something in it when the book was read, but not when it was copied.
 pub data Emptied { path: Text }
@@ -19,7 +19,7 @@ pub data Emptied { path: Text }
 const new_folder = system.TreeOptions {
   max_total_bytes: Size.largest(),
   max_entries: Size.largest(),
-  mode: 0o666,
+  mode: 0o666,  // The press has to read the files, so only the umask restricts them.
 }
 
 // Copying `from` to `to` puts this file of the edition's chapter where it belongs.
@@ -52,18 +52,37 @@ fn copy_file(folder: io.Folder, edit tree: file_trees.TreeWriter, from: Str, to:
   digest
 }
 
-// Many chains lead to the same source, so its file is only read if `known` doesn't have it yet.
-fn link_source(folder: io.Folder, material: Material, id: Id, edit known: Digests) -> Link {
-  path = material.paths_of(id).first() else return Link { id, digest: none }
-  digest = known.get_or_insert_by(path, () => hashing.digest_of(folder, path))
-  Link { id, digest: if digest == hashing.empty { none } else { some(digest) } }
-}
-
 fn save_record(edit tree: file_trees.TreeWriter, record: Record) {
   claim file_trees.TreeWriter.add_file.calls.size <= 1
   claim before file_trees.TreeWriter.add_file(_, path, _, _) { path == "{record.code}/record.txt" }
 
   tree.add_file("{record.code}/{records.file_name}", add => add(record.encode()))
+}
+
+// Copies the files of the edition's chapter at `index`, and returns their entries for the record.
+fn copy_chapter(
+  folder: io.Folder,
+  book: Book,
+  edit tree: file_trees.TreeWriter,
+  edit recorder: Recorder,
+  edition: Edition,
+  index: Int,
+) -> List<Entry> {
+  proved require outline.is_plain(edition.language.code)
+  proved require edition.chapters.get(index) is some(chapter) and layout.is_well_named(chapter)
+  claim if succeeds { was_chapter_copied(edition, index) }
+
+  var entries = List<Entry>()
+  placements = layout.place_chapter(edition, index)
+  for position, placement in placements {
+    invariant every done in 0..position { was_copied(edition, index, placements[done].pick) }
+
+    proof cut_join(edition.language.code, '/', placement.to)
+    digest = copy_file(folder, edit tree, placement.from, "{edition.language.code}/{placement.to}")
+    entries.push(recorder.entry_for(folder, book.materials[index], placement, digest))
+  }
+
+  entries
 }
 
 fn copy_editions(
@@ -77,24 +96,11 @@ fn copy_editions(
     every edition in complete { was_edition_copied(edition) and was_recorded(edition) }
   }
 
-  var known = Digests()
+  var recorder = Recorder.new()
   for edition in complete {
     var record = Record.new(edition.language.code)
     for index in 0..edition.chapters.size {
-      placements = layout.place_chapter(edition, index)
-      for position, placement in placements {
-        invariant every done in 0..position { was_copied(edition, index, placements[done].pick) }
-
-        proof cut_join(edition.language.code, '/', placement.to)
-        to = "{edition.language.code}/{placement.to}"
-        digest = copy_file(folder, edit tree, placement.from, to)
-        known[placement.from] = digest
-        sources = placement.pick.chain[1..].map(id => {
-          link_source(folder, book.materials[index], id, edit known)
-        })
-
-        record.add(Entry { path: placement.to, id: placement.pick.id, digest, sources })
-      }
+      record.add_all(copy_chapter(folder, book, edit tree, edit recorder, edition, index))
     }
 
     save_record(edit tree, record)
