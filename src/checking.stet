@@ -1,12 +1,12 @@
 // Checks each edition in a staged folder against today's book, and words the report.
 import io
-import printf
 import ./editions { Book }
 import ./fitness
 import ./hashing { Digests }
 import ./inspecting { Staged }
 import ./judging { Finding, Problem }
 import ./outline { Language }
+import ./reports
 
 pub data Verdict { code: Text, findings: List<Finding> }
 
@@ -57,11 +57,11 @@ fn describe_problem(problem: Problem) -> Text {
 }
 
 fn describe_edition(language: Language, verdicts: [Verdict]) -> List<Text> {
-  title = "{language.name} ({language.code})"
-  verdict =
-    verdicts.first_where(each => each.code == language.code) else return ["{title}: not staged"]
+  verdict = verdicts.first_where(each => each.code == language.code)
+    else return [reports.heading(language, "not staged")]
 
-  var lines: List<Text> = ["{title}: {if verdict.is_fit() { "fit" } else { "not fit" }} to print"]
+  state = if verdict.is_fit() { "fit to print" } else { "not fit to print" }
+  var lines: List<Text> = [reports.heading(language, state)]
 
   // The sort is stable, so one path's findings stay in their order.
   findings = verdict.findings.sorted_by(finding => finding.path)
@@ -76,7 +76,5 @@ fn describe_edition(language: Language, verdicts: [Verdict]) -> List<Text> {
 pub fn describe(languages: [Language], verdicts: [Verdict]) -> Text {
   var lines = languages.flat_map(language => describe_edition(language, verdicts) + [""])
   lines.push("Fit to print: {verdicts.count(verdict => verdict.is_fit())} of {verdicts.size}")
-
-  // Names and notes come from other people, and could hold a terminal's escape codes.
-  lines.map(line => printf.replace_control_chars(line) + "\n").join("")
+  reports.join_safely(lines)
 }

@@ -1,10 +1,10 @@
 // The report of what each complete edition holds, and what blocks the others.
-import printf
 import ./editions { Book, Edition }
 import ./explaining
 import ./layout { Placement }
 import ./outline { Keeps, Language }
 import ./reading { Survey }
+import ./reports
 
 fn describe_placement(placement: Placement, keeps: Keeps, language: Language) -> Text {
   pick = placement.pick
@@ -22,7 +22,7 @@ fn describe_placement(placement: Placement, keeps: Keeps, language: Language) ->
 
 fn describe_complete(book: Book, edition: Edition) -> List<Text> {
   language = edition.language
-  var lines: List<Text> = ["{language.name} ({language.code}): complete"]
+  var lines: List<Text> = [reports.heading(language, "complete")]
   for index, chapter in edition.chapters {
     material = book.materials[index]
     for placement in layout.place_chapter(edition, index) {
@@ -38,7 +38,7 @@ fn describe_complete(book: Book, edition: Edition) -> List<Text> {
 }
 
 fn describe_blocked(book: Book, language: Language) -> List<Text> {
-  var lines: List<Text> = ["{language.name} ({language.code}): blocked"]
+  var lines: List<Text> = [reports.heading(language, "blocked")]
   for material in book.materials {
     reasons = explaining.blockers(material, language.code)
     if not reasons.is_empty() { lines.push("  {material.unit.name}") }
@@ -82,7 +82,5 @@ pub fn describe(survey: Survey, complete: [Edition]) -> Text {
   }
 
   lines.push("Complete editions: {complete.size} of {book.languages.size}")
-
-  // Names and notes come from other people, and could hold a terminal's escape codes.
-  lines.map(line => printf.replace_control_chars(line) + "\n").join("")
+  reports.join_safely(lines)
 }
