@@ -3,7 +3,7 @@ import io
 import system { FileKind }
 import ./hashing { Digests }
 import ./naming { is_hidden }
-import ./outline { Language }
+import ./outline { Language, is_edition }
 import ./records { Record }
 
 // One edition's folder. `kinds` has every path in it that isn't hidden, and `digests` has the
@@ -22,10 +22,6 @@ pub table Fault | message: Str {
 
 // Each fault comes with its folder's path.
 pub data Refusal { faults: List<(Text, Fault)> }
-
-fn is_edition(languages: [Language], name: Str) -> Bool {
-  languages.any(language => language.code == name)
-}
 
 fn read_record(press: io.Folder, languages: [Language], code: Str) -> Record {
   if not is_edition(languages, code) { fail Fault.unlisted }

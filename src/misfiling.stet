@@ -49,7 +49,8 @@ fn unlisted_in_unit(book: io.Folder, listed: Outline, unit: Str) -> List<Misfile
 
   book.list(unit)
     .filter(entry => entry.stat.kind is :folder and not is_hidden(entry.name))
-    .filter(entry => not listed.has_edition(entry.name) and not listed.folders.has(entry.name))
+    .filter(entry => not outline.is_edition(listed.languages, entry.name))
+    .filter(entry => not listed.folders.has(entry.name))
     .map(entry => Misfiled.folder("{unit}/{entry.name}"))
 }
 

@@ -59,8 +59,8 @@ fn checked_name(field: Field, name: Str) -> Text {
   name
 }
 
-pub fn Outline.has_edition(self, code: Str) -> Bool {
-  @languages.any(language => language.code == code)
+pub fn is_edition(languages: [Language], code: Str) -> Bool {
+  languages.any(language => language.code == code)
 }
 
 pub fn Outline.has_unit(self, name: Str) -> Bool { @units.any(unit => unit.name == name) }
@@ -76,7 +76,7 @@ fn unit_and_skipped(field: Field, name: Str) -> Mistake {
 fn Outline.add_language(edit self, field: Field) {
   (first_word, rest) = field.value.cut(' ')
   code = checked_name(field, first_word)
-  if @has_edition(code) { fail field.mistake("the edition {code} is listed twice") }
+  if is_edition(@languages, code) { fail field.mistake("the edition {code} is listed twice") }
   if @folders.has(code) { fail edition_and_folder(field, code) }
   @languages.push(Language { code, name: unicode.trim(rest else first_word) })
 }
@@ -99,7 +99,7 @@ fn Outline.add_drawing(edit self, field: Field) {
 fn Outline.add_folder(edit self, field: Field) {
   name = checked_name(field, field.value)
   if @folders.has(name) { fail field.mistake("the folder {name} is listed twice") }
-  if @has_edition(name) { fail edition_and_folder(field, name) }
+  if is_edition(@languages, name) { fail edition_and_folder(field, name) }
   @folders.push(name)
 }
 
@@ -144,7 +144,7 @@ fn Outline.add_keep(edit self, field: Field, unit_count: Int) {
     else fail field.mistake("keep has to name a revision, such as om/text.1")
 
   Series { language, part } = id.series
-  if not @has_edition(language) { fail field.mistake("{language} isn't an edition") }
+  if not is_edition(@languages, language) { fail field.mistake("{language} isn't an edition") }
   edit unit = @units[unit_count - 1]
   if part is :drawing(name) and not unit.drawings.has(name) {
     fail field.mistake("the unit {unit.name} has no drawing {name}")
