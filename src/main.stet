@@ -27,15 +27,15 @@ Options is cli.Cli {
 
 type OutIsInBook {}
 
-const exit_blocked: u8 = 1
+const exit_blocked_or_unfit: u8 = 1
 const exit_failed: u8 = 2
 
-// Files are only written by staging, and only from `run`, whose claims say when.
+// Files are only written by staging, and only from `preview_and_stage`, whose claims say when.
 claim never uses files except [files.read, staging.stage]
-claim never uses staging.stage except [run]
+claim never uses staging.stage except [preview_and_stage]
 
-// Returns whether every edition is complete.
-fn run(options: Options) -> Bool {
+// It stages only if there's an --out. Returns whether every edition is complete.
+fn preview_and_stage(options: Options) -> Bool {
   // A preview changes nothing.
   claim never uses files except [files.read, staging.stage]
   claim if options.out is none { staging.stage never called }
@@ -102,11 +102,12 @@ fn check(book: Path, press: Path) -> Bool {
   verdicts.all(verdict => verdict.is_fit())
 }
 
-fn check_or_run(options: Options) -> Bool {
+fn preview_stage_or_check(options: Options) -> Bool {
   // A check changes nothing.
   claim if options.check is not none { staging.stage never called }
 
-  if options.check is some(press) { check(options.book.path(), press.path()) } else { run(options) }
+  press = options.check else return preview_and_stage(options)
+  check(options.book.path(), press.path())
 }
 
 fn print(text: Str) { io.with_stdout(add => add(text)) }
@@ -126,7 +127,7 @@ fn describe_misfiled(misfiled: misfiling.Misfiled) -> Text {
 
 fn main() -> u8 {
   options = cli.read<Options>("editions") catch e { return cli.report(e) }
-  is_all_well = check_or_run(options) catch e {
+  is_all_well = preview_stage_or_check(options) catch e {
     messages: List<Text> = match e {
       io.Error(failure) => [failure.unquoted()]
       error.Error(failure) => [describe_staging_failure(failure)]
@@ -141,5 +142,5 @@ fn main() -> u8 {
     return exit_failed
   }
 
-  if is_all_well { 0 } else { exit_blocked }
+  if is_all_well { 0 } else { exit_blocked_or_unfit }
 }
