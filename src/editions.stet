@@ -1,9 +1,8 @@
 // Puts the chosen files together as whole editions.
 import ./choosing { Pair, Pick }
-import ./history { History }
-import ./outline { Language, Unit }
-import ./revisions { Id, Part }
 import ./materials { Material }
+import ./outline { Language }
+import ./revisions { Id }
 
 pub data Book { languages: List<Language>, materials: List<Material> }
 

@@ -1,6 +1,7 @@
 import ./explaining
 import ./helpers { history_of }
 import ./model
+import ./outline { Unit }
 
 const amharic = Language { code: "am", name: "Amharic" }
 

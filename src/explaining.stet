@@ -2,9 +2,9 @@
 import ./choosing
 import ./editions { Chapter }
 import ./history { Flaw, History }
+import ./materials { Material }
 import ./outline { Language }
 import ./revisions { Id, Series }
-import ./materials { Material }
 
 // Begins a sentence about the revision `at`, with how `chain` leads to it.
 fn subject(chain: [Id], at: Id) -> Text {

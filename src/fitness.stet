@@ -4,9 +4,9 @@ import ./hashing { Digests }
 import ./history { History }
 import ./inspecting { Staged }
 import ./layout
+import ./materials { Material }
 import ./records { Entry, Link, Place, Record }
 import ./revisions { Id, Part }
-import ./materials { Material }
 
 pub spec fn is_unaltered(staged: Staged) -> Bool {
   every _, entry in staged.record.entries { staged.digests.get(entry.path) == entry.digest }

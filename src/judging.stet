@@ -6,9 +6,9 @@ import ./hashing { Digests }
 import ./history { History }
 import ./inspecting { Staged }
 import ./layout
-import ./records { Entry, Link, Place, Record }
-import ./revisions { Id, Part }
 import ./materials { Material }
+import ./records { Entry, Link, Place, Record }
+import ./revisions { Id }
 
 pub type Problem =
   | missing

@@ -1,10 +1,10 @@
 // Reads a book's folder, in which each revision is UNIT/LANGUAGE/PART.NUMBER.EXTENSION.
 import io
 import ./editions { Book }
+import ./materials { Material }
 import ./misfiling
 import ./outline
 import ./reading_units { read_material }
-import ./materials { Material }
 
 // `ignored` has the paths that aren't part of the book, in case one was meant to be.
 pub data Survey { book: Book, ignored: List<Text> }

@@ -1,7 +1,7 @@
 // Lists one unit's folder, and sorts what's there into revisions, strays and what's ignored.
 import io
-import ./editions
 import ./history { History }
+import ./materials { Material }
 import ./naming { is_hidden, is_misplaced_note }
 import ./notes
 import ./outline { Unit }
@@ -9,7 +9,6 @@ import ./reading_revisions {
   has_no_empty_file, is_named_for, read_revision, was_original_line_heeded, was_read_as,
 }
 import ./revisions { Id }
-import ./materials { Material }
 
 // Lists what's in the unit's folder and in its languages' folders, apart from those folders. A
 // deeper folder stands for all that's in it, except for its notes.
