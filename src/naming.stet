@@ -31,7 +31,7 @@ pub fn role_of(entry: io.Entry) -> Role {
 
   name = entry.name.lower_ascii()
   if name.contains(notes.suffix) { return :altered_note }
-  if entry.stat.size == 0 { return :empty_file }
+  if entry.stat.size <= 0 { return :empty_file }
   if partial_suffixes.any(suffix => name.ends_with(suffix)) { :partial_file } else { :trusted_file }
 }
 
