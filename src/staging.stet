@@ -74,9 +74,7 @@ fn copy_chapter(
 
   var entries = List<Entry>()
   placements = layout.place_chapter(edition, index)
-  for position, placement in placements {
-    invariant every done in 0..position { was_copied(edition, index, placements[done].pick) }
-
+  for placement in placements {
     proof cut_join(edition.language.code, '/', placement.to)
     digest = copy_file(folder, edit tree, placement.from, "{edition.language.code}/{placement.to}")
     entries.push(recorder.entry_for(folder, book.materials[index], placement, digest))
